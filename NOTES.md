@@ -1,0 +1,24 @@
+# Notes
+
+## Open questions
+- **Are shares rounded after each rule, or once at the end?** After each rule. Within a rule every
+  share is an exact fraction with a 128-bit numerator, and the next rule starts from whole cents.
+  Carrying the fractions across rules breaks the spec's own promises. If each coupon is then
+  rounded by itself, two 1¢ coupons on two 1¢ items both fall on the first item, which goes to -1¢.
+  If only the final prices are rounded, two $10 bundles of three equal items cost $10.01 and $9.99.
+- **Does a discount lower a tax that came before it?** No. A tax is charged on the prices as they
+  stand at its place in the rules, so an operator puts a maker's coupon after the taxes and a
+  store's coupon before them.
+- **Are there taxes on taxes, or taxes that the price includes?** The spec names neither, so every
+  tax is added on top of the price alone.
+
+## What must always hold
+1. When everything has come back, in any order or portions, the customer has had exactly what they
+   paid, and exactly each tax that was collected.
+2. Nobody is refunded for more than they bought, and no refund takes money from them.
+3. No item's price goes below zero.
+4. A discount or a tax is spread in full over the items that it covers, and touches no others.
+5. Leftover cents go to the largest exact remainders, and a tie goes to the earlier item.
+6. A record that was saved gives the same refunds when it's loaded.
+
+## Other rules
