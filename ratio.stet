@@ -1,0 +1,43 @@
+// Multiplies amounts by a ratio exactly, however many words the product takes.
+//
+// A rule applies one ratio to many prices, so the division is done once, when the ratio is made.
+// Each price then takes a few multiplications, in half the time of a 128-bit division.
+
+pub type Cents = Int where it >= 0
+pub type Positive = Int where it >= 1
+
+// The exact value `cents + remainder / denominator`. The denominator is its ratio's, so the shares
+// of one ratio can be compared by their remainders.
+pub data Share { cents: Cents, remainder: u64 }
+
+// `whole` and `fraction` are the ratio as a two-word binary number, with the point between them.
+// It's rounded down, so it only gives an estimate, which the exact terms then correct.
+pub type Ratio {
+  pub readonly numerator: Cents,
+  pub readonly denominator: Positive,
+  whole: Cents,
+  fraction: u64,
+}
+  claim @whole == @numerator / @denominator
+  claim @fraction == @numerator % @denominator * (1 << 64) / @denominator
+
+pub fn Ratio.new(numerator: Cents, denominator: Positive) -> Ratio {
+  claim result.numerator == numerator and result.denominator == denominator
+
+  (fraction, _) = u64(numerator % denominator).div_wide(0, u64(denominator))
+  Ratio { numerator, denominator, whole: numerator / denominator, fraction }
+}
+
+// Returns `amount` times the ratio. It panics if the whole cents don't fit in an Int.
+pub inline fn Ratio.share_of(self, amount: Cents) -> Share {
+  tested claim result.cents * @denominator + result.remainder == amount * @numerator
+  tested claim result.remainder < @denominator
+
+  // The estimate is right or one too low, so what it leaves is under twice the denominator. That
+  // fits in a word, so the high words of the two products cancel, and needn't be worked out.
+  estimate = amount * @whole + Int(u64(amount).mul_high(@fraction))
+  denominator = u64(@denominator)
+  rest = u64(amount) *% u64(@numerator) -% u64(estimate) *% denominator
+  is_low = rest >= denominator
+  Share { cents: estimate + Int(is_low), remainder: if is_low { rest - denominator } else { rest } }
+}
