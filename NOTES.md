@@ -22,3 +22,4 @@
 6. A record that was saved gives the same refunds when it's loaded.
 
 ## Other rules
+- Returning a quantity of 0 is allowed, and pays nothing.

@@ -17,3 +17,9 @@ pub fn spread(prices: [Int], numerator: Int, denominator: Int, total: Int) -> Li
 
   shares
 }
+
+// Returns the cent that's nearest to a fraction of an amount. Half a cent goes up.
+pub fn nearest(amount: Int, numerator: Int, denominator: Int) -> Int {
+  product = i128(amount) * numerator
+  Int(product / denominator) + Int(2 * (product % denominator) >= denominator)
+}

@@ -1,0 +1,79 @@
+// What each item of an order cost, and how much of it has come back. Refunds need nothing else.
+
+import ./ratio { Cents, Positive }
+
+// One item. `price` is for its whole quantity, after discounts and before taxes.
+pub data Line { price: Cents, quantity: Positive, returned: Int = 0 }
+  where 0 <= returned <= quantity
+
+// One tax, and how much of it was collected on each item.
+pub data Tax { name: Text, shares: List<Cents> }
+
+// Money that was paid or refunded. `taxes` has an amount for each of the record's taxes, in order.
+pub data Amounts { price: Cents, taxes: List<Cents> }
+
+pub type Record { pub readonly lines: List<Line>, pub readonly taxes: List<Tax> }
+  claim every tax in @taxes { tax.shares.size == @lines.size }
+
+pub Record is Equal
+
+pub type RefundError = no_such_item(Int) | negative_quantity(Int) | too_many(Int)
+
+RefundError is Shown {
+  fn text(self) -> Text {
+    match self {
+      :no_such_item(item) => "the order has no item {item}"
+      :negative_quantity(quantity) => "a quantity of {quantity} can't be returned"
+      :too_many(remaining) => "the quantity is more than the {remaining} left to return"
+    }
+  }
+}
+
+pub fn Line.remaining(self) -> Int { @quantity - @returned }
+
+pub fn Amounts.total(self) -> Cents { @price + @taxes.sum() }
+
+internal fn record_of(take lines: List<Line>, take taxes: List<Tax>) -> Record {
+  require every tax in taxes { tax.shares.size == lines.size }
+
+  Record { lines, taxes }
+}
+
+// Returns what the customer paid for the order. Refunds don't change it.
+pub fn Record.paid(self) -> Amounts {
+  Amounts { price: @lines.sum(line => line.price), taxes: @taxes.map(tax => tax.shares.sum()) }
+}
+
+// Returns what `refund` would pay, and changes nothing.
+pub fn Record.quote(self, item: Int, quantity: Int) -> Amounts fails RefundError {
+  line = @lines.get(item) else fail :no_such_item(item)
+  if quantity < 0 { fail :negative_quantity(quantity) }
+  if quantity > line.remaining() { fail :too_many(line.remaining()) }
+
+  Amounts {
+    price: portion(line.price, line, quantity),
+    taxes: @taxes.map(tax => portion(tax.shares[item], line, quantity)),
+  }
+}
+
+// Takes back `quantity` of the item at position `item`, and returns what to pay the customer.
+pub fn Record.refund(edit self, item: Int, quantity: Int) -> Amounts fails RefundError {
+  amounts = @quote(item, quantity)
+  @lines[item].returned += quantity
+  amounts
+}
+
+// Returns the part of `amount` that's due for the next `quantity` of a line. It's the running total
+// that's rounded, and not the portion, so each portion makes up for the error of those before it.
+fn portion(amount: Cents, line: Line, quantity: Int) -> Cents {
+  require 0 <= quantity <= line.quantity - line.returned
+
+  after = running_total(amount, line.returned + quantity, line.quantity)
+  after - running_total(amount, line.returned, line.quantity)
+}
+
+fn running_total(amount: Cents, returned: Int, quantity: Positive) -> Cents {
+  require 0 <= returned <= quantity
+
+  amount.mul_div(returned, quantity, :half_up) else never
+}
