@@ -1,0 +1,81 @@
+const most = Int.max_value()
+
+fn allocated(prices: [Cents], rules: [Rule]) -> Allocation {
+  allocate(prices.map(price => Item { price }), rules)
+}
+
+fn prices_after(prices: [Cents], rules: [Rule]) -> List<Cents> {
+  allocated(prices, rules).record.lines.map(line => line.price)
+}
+
+test "an order with no rules keeps its prices and quantities" {
+  lines = allocate([Item { price: 568, quantity: 437 }], []).record.lines
+  expect lines == [Line { price: 568, quantity: 437 }]
+}
+
+test "a coupon is spread in proportion to the prices" {
+  expect prices_after([400, 200, 100], [Rule { action: :amount_off(100) }]) == [343, 171, 86]
+}
+
+test "a coupon that's worth more than its items makes them free, and leaves the others alone" {
+  rules = [Rule { action: :amount_off(500), scope: :only([0, 2]) }]
+  expect prices_after([100, 900, 50], rules) == [0, 900, 0]
+  expect allocated([100, 900, 50], rules).rule_amounts == [150]
+}
+
+test "two small coupons don't both fall on the first item" {
+  penny_off = Rule { action: :amount_off(1) }
+  expect prices_after([1, 1], [penny_off, penny_off]) == [0, 0]
+}
+
+test "each bundle costs exactly its price" {
+  rules = [
+    Rule { action: :bundle_price(1000), scope: :only([0, 1, 2]) },
+    Rule { action: :bundle_price(1000), scope: :only([3, 4, 5]) },
+  ]
+
+  expect prices_after([400, 400, 400, 400, 400, 400], rules) == [333, 333, 334, 333, 333, 334]
+}
+
+test "a bundle never raises a price" {
+  expect prices_after([300, 200], [Rule { action: :bundle_price(999) }]) == [300, 200]
+}
+
+test "a percentage is rounded once for the rule, and not for each item" {
+  expect prices_after([5, 5, 5], [Rule { action: :percent_off(Rate { parts: 10 }) }]) == [4, 4, 5]
+
+  rounded_down = Rate { parts: 10, rounding: :floor }
+  expect prices_after([5, 5, 5], [Rule { action: :percent_off(rounded_down) }]) == [4, 5, 5]
+}
+
+test "the order of the rules matters" {
+  coupon = Rule { action: :amount_off(200) }
+  half_off = Rule { action: :percent_off(Rate { parts: 50 }) }
+  expect prices_after([1000], [coupon, half_off]) == [400]
+  expect prices_after([1000], [half_off, coupon]) == [300]
+}
+
+test "a tie follows the order of the items, however the scope lists them" {
+  rule = Rule { action: :amount_off(1), scope: :only([2, 1, 2, 2, 1]) }
+  expect prices_after([10, 10, 10], [rule]) == [10, 9, 10]
+}
+
+test "a discount on nothing comes to nothing" {
+  action = each(Action.amount_off(5), :bundle_price(0), :percent_off(Rate { parts: 100 }))
+  expect allocated([], [Rule { action }]).rule_amounts == [0]
+  expect allocated([0, 0], [Rule { action }]).rule_amounts == [0]
+  expect allocated([7], [Rule { action, scope: :only([]) }]).rule_amounts == [0]
+}
+
+test "a rule that can't be applied is named" {
+  fine = Rule { action: :amount_off(1) }
+  outside = Rule { action: :amount_off(1), scope: :only([0, each(-1, 1, most)]) }
+  too_generous = Rule { action: :percent_off(Rate { parts: 101 }) }
+  expect allocated([100], [fine, outside]) fails :unknown_item(1)
+  expect allocated([100], [fine, fine, too_generous]) fails :over_100_percent(2)
+}
+
+test "an order may come to the largest Int, and no more" {
+  expect prices_after([most - 2, 2], [Rule { action: :bundle_price(3) }]) == [3, 0]
+  expect allocated([most, 1], []) fails :too_large
+}
