@@ -26,3 +26,7 @@
 - In a bundle it's the saving that's spread, so on a tie the earlier item is the cheaper one.
 - The part of a coupon that its items can't use is lost. It doesn't move to other items.
 - A rule that covers no items, or only free ones, comes to 0 and isn't an error.
+- An item's exact share of a percentage or a tax is its price times the rate, and not a part of
+  the rule's rounded amount. So the item is always charged within a cent of its own rate.
+- An order is refused if its total, with taxes, passes the largest Int at any rule, even if a later
+  discount would bring it back.

@@ -27,7 +27,8 @@ pub data Rate { parts: Cents, per: Positive = 100, rounding: Round = :half_up }
 // - `amount_off` takes off that much, or all that they cost if that's less.
 // - `percent_off` takes off that fraction of what they cost.
 // - `bundle_price` brings them down to that price together. It never raises a price.
-pub type Action = amount_off(Cents) | percent_off(Rate) | bundle_price(Cents)
+// - `tax` collects that fraction of what they cost, on top. Rules with one name are one tax.
+pub type Action = amount_off(Cents) | percent_off(Rate) | bundle_price(Cents) | tax(Text, Rate)
 
 // `only` has positions in the list of items. Their order doesn't matter, and nor do repeats.
 pub type Scope = all | only(List<Int>)
@@ -52,12 +53,12 @@ OrderError is Shown {
 
 // Applies the rules to the items, one after another.
 pub fn allocate(items: [Item], rules: [Rule]) -> Allocation fails OrderError {
-  var subtotal = 0
-  for item in items {
-    subtotal = subtotal.checked_add(item.price) else fail :too_large
-  }
+  // As long as the order's total fits in an Int, so does every other sum.
+  var total = 0
+  for item in items { total = total.checked_add(item.price) else fail :too_large }
 
-  var prices = items.map(item => item.price), rule_amounts = List<Cents>.filled(rules.size, 0)
+  var prices = items.map(item => item.price), taxes = List<Tax>()
+  var rule_amounts = List<Cents>.filled(rules.size, 0)
 
   // The rules share these, and each uses only as much of them as it has items.
   var covered = List<Int>(), base = List<Cents>.filled(items.size, 0)
@@ -70,13 +71,21 @@ pub fn allocate(items: [Item], rules: [Rule]) -> Allocation fails OrderError {
     for at, item in covered { base[at] = prices[item] }
 
     (rate, amount) = terms_of(rule.action, base[..size].sum(), number)
+    change = if rule.action is :tax(_, _) { amount } else { -amount }
+    total = total.checked_add(change) else fail :too_large
     spread(base[..size], rate, amount, edit shares[..size], edit scratch[..2 * size])
     rule_amounts[number] = amount
-    for at, item in covered { prices[item] -= shares[at] }
+
+    if rule.action is :tax(name, _) {
+      edit collected = taxes[find_or_add_tax(edit taxes, name, items.size)].shares
+      for at, item in covered { collected[item] += shares[at] }
+    } else {
+      for at, item in covered { prices[item] -= shares[at] }
+    }
   }
 
   lines = List.filled_by(items.size, at => Line { price: prices[at], quantity: items[at].quantity })
-  Allocation { record: record_of(lines, []), rule_amounts }
+  Allocation { record: record_of(lines, taxes), rule_amounts }
 }
 
 // Lists the scope's items once each, in the order of the items, since that's what settles a tie.
@@ -96,6 +105,12 @@ fn find_covered(scope: Scope, item_count: Size, edit covered: List<Int>) -> Bool
   true
 }
 
+fn find_or_add_tax(edit taxes: List<Tax>, name: Str, item_count: Size) -> Size {
+  if taxes.find_where(tax => tax.name == name) is some(at) { return at }
+  taxes.push(Tax { name, shares: List<Cents>.filled(item_count, 0) })
+  taxes.size - 1
+}
+
 // Returns the ratio that gives each item's exact share, and the rule's amount in whole cents, for
 // items that cost `base` together.
 fn terms_of(action: Action, base: Cents, number: Size) -> (Ratio, Cents) fails OrderError {
@@ -103,7 +118,7 @@ fn terms_of(action: Action, base: Cents, number: Size) -> (Ratio, Cents) fails O
     :amount_off(amount) => fixed_terms(min(amount, base), base)
     :bundle_price(price) => fixed_terms(max(base - price, 0), base)
     :percent_off(rate) if rate.parts > rate.per => fail :over_100_percent(number)
-    :percent_off(rate) => rate_terms(rate, base)
+    :percent_off(rate) | :tax(_, rate) => rate_terms(rate, base)
   }
 }
 

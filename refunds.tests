@@ -79,3 +79,51 @@ test "an order may come to the largest Int, and no more" {
   expect prices_after([most - 2, 2], [Rule { action: :bundle_price(3) }]) == [3, 0]
   expect allocated([most, 1], []) fails :too_large
 }
+
+fn tax(name: Str, percent: Cents, scope: Scope = :all) -> Rule {
+  Rule { action: :tax(name, Rate { parts: percent }), scope }
+}
+
+test "a bundle is taxed at each of its items' rates, and its drink can be refunded alone" {
+  // The saving of 198 is 99.17, 49.42 and 49.42, and the taxes are 52.5 and 47.5.
+  rules = [
+    Rule { action: :bundle_price(1000) },
+    tax("food", 7, :only([0, 1])),
+    tax("drink", 19, :only([2])),
+  ]
+
+  allocation = allocated([600, 299, 299], rules)
+  expect allocation.rule_amounts == [198, 53, 48]
+
+  var sale = allocation.record
+  expect sale.paid() == Amounts { price: 1000, taxes: [53, 48] }
+  expect sale.refund(2, 1) == Amounts { price: 250, taxes: [0, 48] }
+}
+
+test "a discount lowers only the taxes that come after it" {
+  coupon = Rule { action: :amount_off(500) }
+  paid = allocated([1000], [tax("early", 10), coupon, tax("late", 10)]).record.paid()
+  expect paid == Amounts { price: 500, taxes: [100, 50] }
+}
+
+test "an item that became free after its tax still refunds the tax" {
+  var sale = allocated([1000], [tax("state", 10), Rule { action: :amount_off(5000) }]).record
+  expect sale.refund(0, 1) == Amounts { price: 0, taxes: [100] }
+}
+
+test "a tax's leftover cent follows the exact tax on each item" {
+  // The exact taxes are 0.3 and 10.2. A split of the rounded 11 cents would give 0.31 and 10.69.
+  expect allocated([3, 102], [tax("state", 10)]).record.taxes[0].shares == [1, 10]
+}
+
+test "rules with one name add up to one tax" {
+  rules = [tax("state", 5, :only([0])), tax("city", 1), tax("state", 10)]
+  expect allocated([100, 200], rules).record.taxes
+    == [Tax { name: "state", shares: [15, 20] }, Tax { name: "city", shares: [1, 2] }]
+}
+
+test "a tax may be over 100%, if the total fits" {
+  expect allocated([most / 7], [tax("tobacco", 600)]).record.paid().total() == most
+  expect allocated([most / 7], [tax("tobacco", 601)]) fails :too_large
+  expect allocated([most], [tax("tobacco", most)]) fails :too_large
+}
