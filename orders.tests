@@ -1,0 +1,89 @@
+// Tries whole random orders, from pricing to the last refund.
+
+import random { Rng }
+import ./plain
+import ./refunds { Action, Item, Rate, Rule, Scope, allocate }
+
+// Small limits make ties and free items common, and large ones need both words of a product.
+fn random_order(edit rng: Rng) -> (List<Item>, List<Rule>) {
+  limit = [3, 20, 2000, 1 << 52][rng.below(4)]
+  items = List.filled_by(rng.below(30), _ => {
+    Item { price: rng.below(limit), quantity: 1 + rng.below([1, 4, 900, 1 << 62][rng.below(4)]) }
+  })
+
+  rules = List.filled_by(rng.below(10), _ => {
+    Rule { action: random_action(edit rng, limit), scope: random_scope(edit rng, items.size) }
+  })
+
+  (items, rules)
+}
+
+fn random_action(edit rng: Rng, limit: Int) -> Action {
+  per = [2, 100, 100_000, 1 << 61][rng.below(4)]
+  rounding = Round.all[rng.below(Round.all.size)]
+  match rng.below(5) {
+    0 => :amount_off(rng.below(3 * limit))
+    1 => :bundle_price(rng.below(5 * limit))
+    2 => :percent_off(Rate { parts: rng.below(per + 1), per, rounding })
+    else => :tax("tax {rng.below(3)}", Rate { parts: rng.below(2 * per), per, rounding })
+  }
+}
+
+fn random_scope(edit rng: Rng, item_count: Size) -> Scope {
+  if rng.below(3) == 0 { return :all }
+  :only(List.filled_by(rng.below(item_count + 1), _ => rng.below(item_count)))
+}
+
+test "an order is priced as the plain version prices it" (seed: u64) {
+  var rng = random.new(seed)
+  for _ in 0..20 {
+    (items, rules) = random_order(edit rng)
+    allocation = allocate(items, rules)
+    expected = plain.allocate(items, rules)
+    expect allocation.rule_amounts == expected.rule_amounts
+    expect allocation.record.lines.map(line => line.price) == expected.prices
+    expect allocation.record.taxes.map(tax => tax.name) == expected.taxes.keys()
+    for tax in allocation.record.taxes {
+      expect expected.taxes.get(tax.name) == tax.shares.map(share => Int(share))
+    }
+  }
+}
+
+test "refunding everything, in any order or portions, returns what the receipt says" (seed: u64) {
+  var rng = random.new(seed)
+  (items, rules) = random_order(edit rng)
+  allocation = allocate(items, rules)
+
+  var price_owed = items.sum(item => item.price), taxes_owed = Map<Text, Int>()
+  for number, rule in rules {
+    amount = allocation.rule_amounts[number]
+    match rule.action {
+      :tax(name, _) => taxes_owed.get_or_insert(name, 0) += amount
+      else => price_owed -= amount
+    }
+  }
+
+  var sale = allocation.record, open = List.filled_by(items.size, item => item)
+  var remaining = items.map(item => Int(item.quantity))
+  while rng.choice(open) is some(item) {
+    quantity = 1 + rng.below(remaining[item])
+    refund = sale.refund(item, quantity)
+    price_owed -= refund.price
+    for at, cents in refund.taxes { taxes_owed.get_or_insert(sale.taxes[at].name, 0) -= cents }
+
+    remaining[item] -= quantity
+    open.retain(other => remaining[other] > 0)
+  }
+
+  expect price_owed == 0 and taxes_owed.all((_, cents) => cents == 0)
+  for item in 0..items.size { expect sale.refund(item, 1) fails :too_many(0) }
+}
+
+// These are any values of the types, so many of the orders are refused.
+test "any order is either refused or adds up" (items: List<Item>, rules: List<Rule>) {
+  allocation = allocate(items, rules) catch _ { return }
+  expected = plain.allocate(items, rules)
+  expect allocation.rule_amounts == expected.rule_amounts
+  expect allocation.record.paid().total()
+    == expected.prices.sum() + expected.taxes.values().sum(shares => shares.sum())
+}
