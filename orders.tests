@@ -2,7 +2,7 @@
 
 import random { Rng }
 import ./plain
-import ./refunds { Action, Item, Rate, Rule, Scope, allocate }
+import ./refunds { Action, Item, Rate, Record, Rule, Scope, allocate }
 
 // Small limits make ties and free items common, and large ones need both words of a product.
 fn random_order(edit rng: Rng) -> (List<Item>, List<Rule>) {
@@ -71,6 +71,7 @@ test "refunding everything, in any order or portions, returns what the receipt s
     price_owed -= refund.price
     for at, cents in refund.taxes { taxes_owed.get_or_insert(sale.taxes[at].name, 0) -= cents }
 
+    if rng.below(8) == 0 { sale = Record.from_bytes(sale.to_bytes()) }
     remaining[item] -= quantity
     open.retain(other => remaining[other] > 0)
   }

@@ -1,5 +1,7 @@
 // What each item of an order cost, and how much of it has come back. Refunds need nothing else.
 
+import bytes { Bytes }
+import crc
 import ./ratio { Cents, Positive }
 
 // One item. `price` is for its whole quantity, after discounts and before taxes.
@@ -14,8 +16,10 @@ pub data Amounts { price: Cents, taxes: List<Cents> }
 
 pub type Record { pub readonly lines: List<Line>, pub readonly taxes: List<Tax> }
   claim every tax in @taxes { tax.shares.size == @lines.size }
+  claim @lines.sum(line => line.price) + @taxes.sum(tax => tax.shares.sum()) <= Int.max_value()
 
 pub Record is Equal
+pub Record is Bytes
 
 pub type RefundError = no_such_item(Int) | negative_quantity(Int) | too_many(Int)
 
@@ -29,12 +33,19 @@ RefundError is Shown {
   }
 }
 
+pub data Damaged {}
+
+Damaged is Shown {
+  fn text(self) -> Text { "the bytes aren't an intact allocation record" }
+}
+
 pub fn Line.remaining(self) -> Int { @quantity - @returned }
 
 pub fn Amounts.total(self) -> Cents { @price + @taxes.sum() }
 
 internal fn record_of(take lines: List<Line>, take taxes: List<Tax>) -> Record {
   require every tax in taxes { tax.shares.size == lines.size }
+  require lines.sum(line => line.price) + taxes.sum(tax => tax.shares.sum()) <= Int.max_value()
 
   Record { lines, taxes }
 }
@@ -76,4 +87,19 @@ fn running_total(amount: Cents, returned: Int, quantity: Positive) -> Cents {
   require 0 <= returned <= quantity
 
   amount.mul_div(returned, quantity, :half_up) else never
+}
+
+// Returns the record in Stet's binary format, followed by a CRC-32C, lowest byte first. Without the
+// checksum, a flipped bit would usually still load, and refund the wrong amount.
+pub fn Record.to_bytes(self) -> List<u8> {
+  var saved = bytes.encode(self)
+  saved.put_le32(crc.crc32c(0, saved))
+  saved
+}
+
+pub fn Record.from_bytes(saved: [u8]) -> Record fails Damaged {
+  if saved.size < 4 { fail Damaged {} }
+  body = saved[..saved.size - 4]
+  if saved.le32(body.size) != crc.crc32c(0, body) { fail Damaged {} }
+  bytes.try_decode<Record>(body) else fail Damaged {}
 }

@@ -1,3 +1,4 @@
+import codec
 import ./plain
 
 // A drink, and 1,000 g of salad.
@@ -73,4 +74,60 @@ test "portions match the plain version" (price: u32, tax: u16, portions: List<u3
   }
 
   expect price_back == price and tax_back == tax
+}
+
+test "a saved record remembers what has come back" {
+  var record = lunch()
+  _ = record.refund(1, 333)
+  var loaded = Record.from_bytes(record.to_bytes())
+  expect loaded == record
+  expect loaded.refund(1, 668) fails :too_many(667)
+  expect loaded.refund(1, 667) == Amounts { price: 667, taxes: [43, 0] }
+}
+
+// Records outlive the release that wrote them.
+test "the saved form doesn't change" {
+  saved = "820e4dd8c7a202df30e9b9457374617465420c4144736f6461421400"
+    + "a2036e4e78a5aac418c7000119e8030019e8032fe1caa4"
+  expect codec.hex(lunch().to_bytes()) == saved
+  expect codec.from_hex(saved) is some(found) and Record.from_bytes(found) == lunch()
+}
+
+test "a record that's cut short, extended or changed in any bit is refused" {
+  saved = lunch().to_bytes()
+  for size in 0..saved.size { expect Record.from_bytes(saved[..size]) fails Damaged {} }
+  expect Record.from_bytes(saved + [0]) fails Damaged {}
+  for bit in 0..8 * saved.size {
+    var damaged = copy saved
+    damaged[bit / 8] ^= u8(1) << (bit % 8)
+    expect Record.from_bytes(damaged) fails Damaged {}
+  }
+}
+
+// These have a record's fields and none of its rules.
+data LooseLine { price: Int = 5, quantity: Int = 2, returned: Int = 0 }
+data LooseTax { name: Text = "state", shares: List<Int> }
+data LooseRecord is Bytes { lines: List<LooseLine>, taxes: List<LooseTax> }
+
+fn forged(line: LooseLine, shares: [Int]) -> List<u8> {
+  body = bytes.encode(LooseRecord { lines: [line], taxes: [LooseTax { shares }] })
+  body + crc.crc32c(0, body).le_bytes()
+}
+
+test "an impossible record is refused even with a good checksum" {
+  most = Int.max_value()
+  expect Record.from_bytes(forged(LooseLine {}, [most - 5])).paid().total() == most
+
+  saved = each(
+    forged(LooseLine { price: -1 }, [1]),
+    forged(LooseLine { quantity: 0 }, [1]),
+    forged(LooseLine { returned: 3 }, [1]),
+    forged(LooseLine { returned: -1 }, [1]),
+    forged(LooseLine {}, [-1]),
+    forged(LooseLine {}, []),
+    forged(LooseLine {}, [1, 1]),
+    forged(LooseLine {}, [most - 4]),
+  )
+
+  expect Record.from_bytes(saved) fails Damaged {}
 }

@@ -7,14 +7,14 @@ import ./ratio { Ratio }
 import ./record { record_of }
 import ./spread { spread }
 
-pub type Tax = record.Tax
-
 pub type Cents = ratio.Cents
 pub type Positive = ratio.Positive
 pub type Record = record.Record
 pub type Line = record.Line
+pub type Tax = record.Tax
 pub type Amounts = record.Amounts
 pub type RefundError = record.RefundError
+pub type Damaged = record.Damaged
 
 // `price` is for the whole quantity, which counts the smallest units that can be returned: 2 for
 // two drinks, or 437 for 437 g of salad.
