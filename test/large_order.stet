@@ -1,0 +1,38 @@
+// Prices an order of a million items and a third of a million rules, saves it, and refunds it in
+// portions. Anything quadratic in the items, the rules or the ties would never finish.
+
+import refunds { Item, Rate, Record, Rule }
+
+const item_count = 999_999
+
+fn main() {
+  items = List.filled(item_count, Item { price: 4_000_000_000_001, quantity: 1000 })
+  var rules = List.filled_by(item_count / 3, at => {
+    Rule {
+      action: :bundle_price(9_000_000_000_000),
+      scope: :only([3 * at, 3 * at + 1, 3 * at + 2]),
+    }
+  })
+
+  // The bundles leave every price the same, so all of the coupon's remainders tie.
+  rules.push(Rule { action: :amount_off(500_000) })
+  rules.push(Rule { action: :tax("state", Rate { parts: 8875, per: 100_000 }) })
+
+  var record = Record.from_bytes(refunds.allocate(items, rules).record.to_bytes())
+  if record.lines[499_999].price + 1 != record.lines[500_000].price {
+    panic("the leftover cents didn't go to the first items")
+  }
+
+  var price = 0, tax = 0
+  for grams in [333, 1, 666] {
+    for item in reverse 0..item_count {
+      refund = record.refund(item, grams)
+      price += refund.price
+      tax += refund.taxes[0]
+    }
+  }
+
+  if price != 2_999_996_999_999_500_000 or tax != 266_249_733_749_955_625 {
+    panic("the refunds came to {price} and {tax}")
+  }
+}
