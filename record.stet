@@ -43,6 +43,16 @@ pub fn Line.remaining(self) -> Int { @quantity - @returned }
 
 pub fn Amounts.total(self) -> Cents { @price + @taxes.sum() }
 
+// How much of an amount is due once `returned` of `quantity` has come back, to the nearest cent.
+pub spec fn due(amount: Int, returned: Int, quantity: Int) -> Int {
+  if quantity <= 0 { 0 } else { (2 * amount * returned + quantity) / (2 * quantity) }
+}
+
+// How much more of an amount is due when a further `quantity` of the line comes back.
+pub spec fn newly_due(amount: Int, line: Line, quantity: Int) -> Int {
+  due(amount, line.returned + quantity, line.quantity) - due(amount, line.returned, line.quantity)
+}
+
 internal fn record_of(take lines: List<Line>, take taxes: List<Tax>) -> Record {
   require every tax in taxes { tax.shares.size == lines.size }
   require lines.sum(line => line.price) + taxes.sum(tax => tax.shares.sum()) <= Int.max_value()
@@ -52,11 +62,26 @@ internal fn record_of(take lines: List<Line>, take taxes: List<Tax>) -> Record {
 
 // Returns what the customer paid for the order. Refunds don't change it.
 pub fn Record.paid(self) -> Amounts {
+  claim result.price == @lines.sum(line => line.price) and result.taxes.size == @taxes.size
+  claim every at, tax in @taxes { result.taxes[at] == tax.shares.sum() }
+  claim never panics
+
   Amounts { price: @lines.sum(line => line.price), taxes: @taxes.map(tax => tax.shares.sum()) }
 }
 
 // Returns what `refund` would pay, and changes nothing.
 pub fn Record.quote(self, item: Int, quantity: Int) -> Amounts fails RefundError {
+  claim succeeds == (0 <= item < @lines.size and 0 <= quantity <= @lines[item].remaining())
+  claim if succeeds {
+    result.price == newly_due(@lines[item].price, @lines[item], quantity)
+      and result.taxes.size == @taxes.size
+      and every at, tax in @taxes {
+        result.taxes[at] == newly_due(tax.shares[item], @lines[item], quantity)
+      }
+  }
+
+  claim never panics
+
   line = @lines.get(item) else fail :no_such_item(item)
   if quantity < 0 { fail :negative_quantity(quantity) }
   if quantity > line.remaining() { fail :too_many(line.remaining()) }
@@ -69,6 +94,20 @@ pub fn Record.quote(self, item: Int, quantity: Int) -> Amounts fails RefundError
 
 // Takes back `quantity` of the item at position `item`, and returns what to pay the customer.
 pub fn Record.refund(edit self, item: Int, quantity: Int) -> Amounts fails RefundError {
+  spec lines = old @lines
+
+  claim succeeds == (0 <= item < lines.size and 0 <= quantity <= lines[item].remaining())
+  claim if succeeds { result == (old self).quote(item, quantity) }
+  claim @taxes == old @taxes
+  claim @lines
+    == if fails {
+      lines
+    } else {
+      lines.with_item_at(item, Line { ..lines[item], returned: lines[item].returned + quantity })
+    }
+
+  claim never panics
+
   amounts = @quote(item, quantity)
   @lines[item].returned += quantity
   amounts
@@ -78,6 +117,7 @@ pub fn Record.refund(edit self, item: Int, quantity: Int) -> Amounts fails Refun
 // that's rounded, and not the portion, so each portion makes up for the error of those before it.
 fn portion(amount: Cents, line: Line, quantity: Int) -> Cents {
   require 0 <= quantity <= line.quantity - line.returned
+  claim result == newly_due(amount, line, quantity)
 
   after = running_total(amount, line.returned + quantity, line.quantity)
   after - running_total(amount, line.returned, line.quantity)
@@ -85,6 +125,7 @@ fn portion(amount: Cents, line: Line, quantity: Int) -> Cents {
 
 fn running_total(amount: Cents, returned: Int, quantity: Positive) -> Cents {
   require 0 <= returned <= quantity
+  claim result == due(amount, returned, quantity)
 
   amount.mul_div(returned, quantity, :half_up) else never
 }
@@ -98,6 +139,8 @@ pub fn Record.to_bytes(self) -> List<u8> {
 }
 
 pub fn Record.from_bytes(saved: [u8]) -> Record fails Damaged {
+  claim never panics
+
   if saved.size < 4 { fail Damaged {} }
   body = saved[..saved.size - 4]
   if saved.le32(body.size) != crc.crc32c(0, body) { fail Damaged {} }
