@@ -30,14 +30,41 @@ pub fn Ratio.new(numerator: Cents, denominator: Positive) -> Ratio {
 
 // Returns `amount` times the ratio. It panics if the whole cents don't fit in an Int.
 pub inline fn Ratio.share_of(self, amount: Cents) -> Share {
-  tested claim result.cents * @denominator + result.remainder == amount * @numerator
-  tested claim result.remainder < @denominator
+  claim result.cents * @denominator + result.remainder == amount * @numerator
+  claim result.remainder < @denominator
 
   // The estimate is right or one too low, so what it leaves is under twice the denominator. That
   // fits in a word, so the high words of the two products cancel, and needn't be worked out.
   estimate = amount * @whole + Int(u64(amount).mul_high(@fraction))
   denominator = u64(@denominator)
   rest = u64(amount) *% u64(@numerator) -% u64(estimate) *% denominator
+  proof estimate_is_close(amount, @numerator, @denominator, @whole, @fraction, estimate)
+  prove rest == amount * @numerator - estimate * @denominator
   is_low = rest >= denominator
   Share { cents: estimate + Int(is_low), remainder: if is_low { rest - denominator } else { rest } }
+}
+
+proof fn estimate_is_close(
+  amount: Int,
+  numerator: Int,
+  denominator: Int,
+  whole: Int,
+  fraction: Int,
+  estimate: Int,
+) {
+  require 0 <= amount < 1 << 64, numerator >= 0, denominator >= 1
+  require whole == numerator / denominator
+  require fraction == numerator % denominator * (1 << 64) / denominator
+  require estimate == amount * whole + amount * fraction / (1 << 64)
+  claim 0 <= amount * numerator - estimate * denominator < 2 * denominator
+
+  part = numerator % denominator
+  lost = part * (1 << 64) - fraction * denominator
+  high = amount * fraction / (1 << 64)
+  low = amount * fraction - high * (1 << 64)
+  prove 0 <= lost < denominator and 0 <= low < 1 << 64
+  prove amount * numerator - estimate * denominator == amount * part - high * denominator
+  prove (amount * part - high * denominator) * (1 << 64) == amount * lost + low * denominator
+  prove 0 <= amount * lost < denominator * (1 << 64)
+  prove 0 <= low * denominator < denominator * (1 << 64)
 }
