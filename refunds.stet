@@ -53,12 +53,28 @@ OrderError is Shown {
 
 // Applies the rules to the items, one after another.
 pub fn allocate(items: [Item], rules: [Rule]) -> Allocation fails OrderError {
+  // The record has the order's items, with nothing returned and no price raised.
+  claim if succeeds {
+    result.record.lines.size == items.size and every at, line in result.record.lines {
+      line.quantity == items[at].quantity and line.returned == 0 and line.price <= items[at].price
+    }
+  }
+
+  // No cent of a discount or a tax is lost or made up.
+  claim if succeeds {
+    result.rule_amounts.size == rules.size
+      and result.record.lines.sum(line => line.price)
+        == items.sum(item => item.price) - discount_total(rules, result.rule_amounts)
+      and result.record.taxes.sum(tax => tax.shares.sum()) == tax_total(rules, result.rule_amounts)
+  }
+
   // As long as the order's total fits in an Int, so does every other sum.
   var total = 0
   for item in items { total = total.checked_add(item.price) else fail :too_large }
 
   var prices = items.map(item => item.price), taxes = List<Tax>()
-  var rule_amounts = List<Cents>.filled(rules.size, 0)
+  var rule_amounts = List<Cents>()
+  rule_amounts.reserve(rules.size)
 
   // The rules share these, and each uses only as much of them as it has items.
   var covered = List<Int>(), base = List<Cents>.filled(items.size, 0)
@@ -66,6 +82,11 @@ pub fn allocate(items: [Item], rules: [Rule]) -> Allocation fails OrderError {
   covered.reserve(items.size)
 
   for number, rule in rules {
+    invariant rule_amounts.size == number and prices.size == items.size
+    invariant every at, price in prices { price <= items[at].price }
+    invariant prices.sum() == items.sum(item => item.price) - discount_total(rules, rule_amounts)
+    invariant taxes.sum(tax => tax.shares.sum()) == tax_total(rules, rule_amounts)
+
     if not find_covered(rule.scope, items.size, edit covered) { fail :unknown_item(number) }
     size = covered.size
     for at, item in covered { base[at] = prices[item] }
@@ -74,13 +95,12 @@ pub fn allocate(items: [Item], rules: [Rule]) -> Allocation fails OrderError {
     change = if rule.action is :tax(_, _) { amount } else { -amount }
     total = total.checked_add(change) else fail :too_large
     spread(base[..size], rate, amount, edit shares[..size], edit scratch[..2 * size])
-    rule_amounts[number] = amount
+    rule_amounts.push(amount)
 
     if rule.action is :tax(name, _) {
-      edit collected = taxes[find_or_add_tax(edit taxes, name, items.size)].shares
-      for at, item in covered { collected[item] += shares[at] }
+      collect(edit taxes, name, items.size, covered, shares[..size])
     } else {
-      for at, item in covered { prices[item] -= shares[at] }
+      take_off(edit prices, covered, shares[..size])
     }
   }
 
@@ -103,6 +123,32 @@ fn find_covered(scope: Scope, item_count: Size, edit covered: List<Int>) -> Bool
   }
 
   true
+}
+
+fn take_off(edit prices: [Cents], covered: [Int], shares: [Cents]) {
+  require shares.size == covered.size
+  claim prices.sum() == (old prices).sum() - shares.sum()
+  claim every item, price in prices { price <= (old prices)[item] }
+
+  for at, item in covered {
+    invariant prices.sum() == (old prices).sum() - shares[..at].sum()
+
+    prices[item] -= shares[at]
+  }
+}
+
+fn collect(edit taxes: List<Tax>, name: Str, item_count: Size, covered: [Int], shares: [Cents]) {
+  require shares.size == covered.size
+  claim taxes.sum(tax => tax.shares.sum())
+    == (old taxes).sum(tax => tax.shares.sum()) + shares.sum()
+
+  edit collected = taxes[find_or_add_tax(edit taxes, name, item_count)].shares
+  spec before = collected.sum()
+  for at, item in covered {
+    invariant collected.sum() == before + shares[..at].sum()
+
+    collected[item] += shares[at]
+  }
 }
 
 fn find_or_add_tax(edit taxes: List<Tax>, name: Str, item_count: Size) -> Size {
@@ -129,4 +175,16 @@ fn fixed_terms(amount: Cents, base: Cents) -> (Ratio, Cents) {
 fn rate_terms(rate: Rate, base: Cents) -> (Ratio, Cents) fails OrderError {
   amount = base.mul_div(rate.parts, rate.per, rate.rounding) else fail :too_large
   (Ratio(rate.parts, rate.per), amount)
+}
+
+// What the discounts come to, and what the taxes do, among the rules that have an amount so far.
+pub spec fn discount_total(rules: [Rule], amounts: [Cents]) -> Int {
+  amounts.sum() - tax_total(rules, amounts)
+}
+
+pub spec fn tax_total(rules: [Rule], amounts: [Cents]) -> Int {
+  amount = amounts.last() else return 0
+  last = amounts.size - 1
+  is_tax = rules.get(last) is some(rule) and rule.action is :tax(_, _)
+  tax_total(rules, amounts[..last]) + if is_tax { amount } else { 0 }
 }
