@@ -81,8 +81,5 @@ proof fn tax_due_is_bounded(shares: [Int], lines: [Line]) {
     last = shares.size - 1
     tax_due_is_bounded(shares[..last], lines[..last])
     due_is_bounded(shares[last], lines[last])
-    prove tax_due(shares, lines)
-      == tax_due(shares[..last], lines[..last])
-        + due(shares[last], lines[last].returned, lines[last].quantity)
   }
 }

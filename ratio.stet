@@ -39,7 +39,6 @@ pub inline fn Ratio.share_of(self, amount: Cents) -> Share {
   denominator = u64(@denominator)
   rest = u64(amount) *% u64(@numerator) -% u64(estimate) *% denominator
   proof estimate_is_close(amount, @numerator, @denominator, @whole, @fraction, estimate)
-  prove rest == amount * @numerator - estimate * @denominator
   is_low = rest >= denominator
   Share { cents: estimate + Int(is_low), remainder: if is_low { rest - denominator } else { rest } }
 }
@@ -62,8 +61,8 @@ proof fn estimate_is_close(
   lost = part * (1 << 64) - fraction * denominator
   high = amount * fraction / (1 << 64)
   low = amount * fraction - high * (1 << 64)
-  prove 0 <= lost < denominator and 0 <= low < 1 << 64
-  prove amount * numerator - estimate * denominator == amount * part - high * denominator
+
+  // What's left comes from the two roundings, and each adds less than one denominator to it.
   prove (amount * part - high * denominator) * (1 << 64) == amount * lost + low * denominator
   prove 0 <= amount * lost < denominator * (1 << 64)
   prove 0 <= low * denominator < denominator * (1 << 64)

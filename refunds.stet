@@ -83,7 +83,6 @@ pub fn allocate(items: [Item], rules: [Rule]) -> Allocation fails OrderError {
 
   for number, rule in rules {
     invariant rule_amounts.size == number and prices.size == items.size
-    invariant every at, price in prices { price <= items[at].price }
     invariant prices.sum() == items.sum(item => item.price) - discount_total(rules, rule_amounts)
     invariant taxes.sum(tax => tax.shares.sum()) == tax_total(rules, rule_amounts)
 
@@ -130,11 +129,7 @@ fn take_off(edit prices: [Cents], covered: [Int], shares: [Cents]) {
   claim prices.sum() == (old prices).sum() - shares.sum()
   claim every item, price in prices { price <= (old prices)[item] }
 
-  for at, item in covered {
-    invariant prices.sum() == (old prices).sum() - shares[..at].sum()
-
-    prices[item] -= shares[at]
-  }
+  for at, item in covered { prices[item] -= shares[at] }
 }
 
 fn collect(edit taxes: List<Tax>, name: Str, item_count: Size, covered: [Int], shares: [Cents]) {

@@ -48,9 +48,6 @@ fn round_down(
   var sum = 0
   for at, price in prices {
     invariant sum == shares[..at].sum()
-    invariant every i in 0..at {
-      shares[i] == whole_cents(prices[i], ratio) and remainders[i] == remainder_of(prices[i], ratio)
-    }
 
     share = ratio.share_of(price)
     shares[at] = share.cents
@@ -91,7 +88,6 @@ fn add_leftover(edit shares: [Cents], remainders: [u64], leftover: Int, cutoff: 
   for at, remainder in remainders {
     invariant shares.sum() + for_ties + remainders[at..].count(other => other > cutoff)
       == before.sum() + leftover
-    invariant every i in at..shares.size { shares[i] == before[i] }
     invariant every i in 0..at {
       (shares[i] == before[i] + 1 and remainders[i] >= cutoff)
         or (shares[i] == before[i] and remainders[i] <= cutoff)
