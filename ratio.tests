@@ -1,4 +1,3 @@
-import arrays
 import random
 
 const most = Int.max_value()
@@ -31,10 +30,11 @@ test "shares are exact at the ends of the range" {
   }
 }
 
+fn any_width(edit rng: random.Rng) -> Int { rng.below(most >> rng.below(63)) }
+
 test "shares are exact for numbers of every width" (seed: u64) {
   var rng = random.new(seed)
   for _ in 0..200 {
-    [amount, numerator, denominator] = arrays.map([0; 3], _ => rng.below(most >> rng.below(63)))
-    expect_exact(amount, numerator, denominator + 1)
+    expect_exact(any_width(edit rng), any_width(edit rng), any_width(edit rng) + 1)
   }
 }
