@@ -4,6 +4,7 @@
 // Each price then takes a few multiplications, in half the time of a 128-bit division.
 
 pub type Cents = Int where it >= 0
+pub type NonNegative = Int where it >= 0
 pub type Positive = Int where it >= 1
 
 // The exact value `cents + remainder / denominator`. The denominator is its ratio's, so the shares
@@ -13,15 +14,15 @@ pub data Share { cents: Cents, remainder: u64 }
 // `whole` and `fraction` are the ratio as a two-word binary number, with the point between them.
 // It's rounded down, so it only gives an estimate, which the exact terms then correct.
 pub type Ratio {
-  pub readonly numerator: Cents,
+  pub readonly numerator: NonNegative,
   pub readonly denominator: Positive,
-  whole: Cents,
+  whole: NonNegative,
   fraction: u64,
 }
   claim @whole == @numerator / @denominator
   claim @fraction == @numerator % @denominator * (1 << 64) / @denominator
 
-pub fn Ratio.new(numerator: Cents, denominator: Positive) -> Ratio {
+pub fn Ratio.new(numerator: NonNegative, denominator: Positive) -> Ratio {
   claim result.numerator == numerator and result.denominator == denominator
 
   (fraction, _) = u64(numerator % denominator).div_wide(0, u64(denominator))

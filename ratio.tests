@@ -2,7 +2,7 @@ import random
 
 const most = Int.max_value()
 
-fn expect_exact(amount: Cents, numerator: Cents, denominator: Positive) {
+fn expect_exact(amount: Cents, numerator: NonNegative, denominator: Positive) {
   product = i128(amount) * numerator
   if product / denominator > most { return }
 

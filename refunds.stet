@@ -8,6 +8,7 @@ import ./record { record_of }
 import ./spread { spread }
 
 pub type Cents = ratio.Cents
+pub type NonNegative = ratio.NonNegative
 pub type Positive = ratio.Positive
 pub type Record = record.Record
 pub type Line = record.Line
@@ -21,7 +22,7 @@ pub type Damaged = record.Damaged
 pub data Item { price: Cents, quantity: Positive = 1 }
 
 // 8.875% is 8875 parts per 100,000. `rounding` is applied once, to the rule's whole amount.
-pub data Rate { parts: Cents, per: Positive = 100, rounding: Round = :half_up }
+pub data Rate { parts: NonNegative, per: Positive = 100, rounding: Round = :half_up }
 
 // What a rule does to the items that it covers, at the prices that the earlier rules left.
 // - `amount_off` takes off that much, or all that they cost if that's less.

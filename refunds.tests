@@ -80,7 +80,7 @@ test "an order may come to the largest Int, and no more" {
   expect allocated([most, 1], []) fails :too_large
 }
 
-fn tax(name: Str, percent: Cents, scope: Scope = :all) -> Rule {
+fn tax(name: Str, percent: NonNegative, scope: Scope = :all) -> Rule {
   Rule { action: :tax(name, Rate { parts: percent }), scope }
 }
 
