@@ -39,7 +39,11 @@ Damaged is Shown {
   fn text(self) -> Text { "the bytes aren't an intact allocation record" }
 }
 
-pub fn Line.remaining(self) -> Int { @quantity - @returned }
+pub fn Line.remaining(self) -> Int {
+  claim @returned + result == @quantity
+
+  @quantity - @returned
+}
 
 pub fn Amounts.total(self) -> Cents { @price + @taxes.sum() }
 
