@@ -23,7 +23,7 @@
 
 ## Other rules
 - Returning a quantity of 0 is allowed, and pays nothing.
-- In a bundle it's the saving that's spread, so on a tie the earlier item is the cheaper one.
+- In a bundle it's the saving that's spread, so on a tie the earlier item saves the extra cent.
 - The part of a coupon that its items can't use is lost. It doesn't move to other items.
 - A rule that covers no items, or only free ones, comes to 0 and isn't an error.
 - An item's exact share of a percentage or a tax is its price times the rate, and not a part of
