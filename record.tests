@@ -45,6 +45,14 @@ test "a refund that's refused says why, and changes nothing" {
   expect record == before
 }
 
+test "a refusal's message names the item or the quantity" {
+  expect "{RefundError.no_such_item(7)}" == "the order has no item 7"
+  expect "{RefundError.no_such_item(-1)}" == "the order has no item -1"
+  expect "{RefundError.negative_quantity(-3)}" == "a quantity of -3 can't be returned"
+  expect "{RefundError.too_many(400)}" == "the quantity is more than the 400 left to return"
+  expect "{Damaged {}}" == "the bytes aren't an intact allocation record"
+}
+
 test "returning nothing pays nothing" {
   var record = lunch()
   expect record.refund(1, 0) == Amounts { price: 0, taxes: [0, 0] } and record == lunch()

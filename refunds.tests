@@ -75,6 +75,21 @@ test "a rule that can't be applied is named" {
   expect allocated([100], [fine, fine, too_generous]) fails :over_100_percent(2)
 }
 
+test "a discount may be 100%, and not the least bit more" {
+  per = each(1, 100, 10_000, 1 << 61, most - 1)
+  price = each(0, 1, 100_000, most)
+  expect prices_after([price], [Rule { action: :percent_off(Rate { parts: per, per }) }]) == [0]
+
+  over = Rule { action: :percent_off(Rate { parts: per + 1, per }) }
+  expect allocated([price], [over]) fails :over_100_percent(0)
+}
+
+test "a refusal's message names the rule that's at fault" {
+  expect "{OrderError.unknown_item(3)}" == "rule 3 names an item that isn't in the order"
+  expect "{OrderError.over_100_percent(2)}" == "rule 2 takes off more than 100%"
+  expect "{OrderError.too_large}" == "the order comes to more than 9223372036854775807 cents"
+}
+
 test "an order may come to the largest Int, and no more" {
   expect prices_after([most - 2, 2], [Rule { action: :bundle_price(3) }]) == [3, 0]
   expect allocated([most, 1], []) fails :too_large
@@ -120,6 +135,26 @@ test "rules with one name add up to one tax" {
   rules = [tax("state", 5, :only([0])), tax("city", 1), tax("state", 10)]
   expect allocated([100, 200], rules).record.taxes
     == [Tax { name: "state", shares: [15, 20] }, Tax { name: "city", shares: [1, 2] }]
+}
+
+test "taxes whose names are only alike stay apart" {
+  other = each("state_liquor", "upstate", "stat", "State", "state ", "slate", "")
+  state = Tax { name: "state", shares: [50] }
+  alike = Tax { name: other, shares: [60] }
+  expect allocated([1000], [tax(other, 6), tax("state", 5)]).record.taxes == [alike, state]
+  expect allocated([1000], [tax("state", 5), tax(other, 6)]).record.taxes == [state, alike]
+}
+
+test "an order may have any number of taxes" {
+  rules = List.filled_by(300, percent => tax("tax {percent}", percent))
+  expect allocated([100], rules).record.paid().taxes == List<Cents>.filled_by(300, cents => cents)
+}
+
+test "a discount makes room in the total for a later tax, but not for an earlier one" {
+  discount = Rule { action: each(Action.bundle_price(100), :amount_off(most - 100)) }
+  expect allocated([most], [discount, tax("state", 10)]).record.paid()
+    == Amounts { price: 100, taxes: [10] }
+  expect allocated([most], [tax("state", 10), discount]) fails :too_large
 }
 
 test "a tax may be over 100%, if the total fits" {
