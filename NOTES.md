@@ -30,3 +30,6 @@
   the rule's rounded amount. So the item is always charged within a cent of its own rate.
 - An order is refused if its total, with taxes, passes the largest Int at any rule, even if a later
   discount would bring it back.
+- If an order has several faults, the first is reported: the items' own total, and then each rule
+  in turn. Within a rule, a missing item comes before the rest.
+- Two taxes are one only if their names are the same byte for byte, so "State" isn't "state".

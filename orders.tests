@@ -4,6 +4,8 @@ import random { Rng }
 import ./plain
 import ./refunds { Action, Item, Rate, Record, Rule, Scope, allocate }
 
+const tax_names: List<Text> = ["state", "State", "state_liquor", "upstate", ""]
+
 // Small limits make ties and free items common, and large ones need both words of a product.
 fn random_order(edit rng: Rng) -> (List<Item>, List<Rule>) {
   limit = [3, 20, 2000, 1 << 52][rng.below(4)]
@@ -21,11 +23,12 @@ fn random_order(edit rng: Rng) -> (List<Item>, List<Rule>) {
 fn random_action(edit rng: Rng, limit: Int) -> Action {
   per = [2, 100, 100_000, 1 << 61][rng.below(4)]
   rounding = Round.all[rng.below(Round.all.size)]
+  name = tax_names[rng.below(tax_names.size)]
   match rng.below(5) {
     0 => :amount_off(rng.below(3 * limit))
     1 => :bundle_price(rng.below(5 * limit))
     2 => :percent_off(Rate { parts: rng.below(per + 1), per, rounding })
-    else => :tax("tax {rng.below(3)}", Rate { parts: rng.below(2 * per), per, rounding })
+    else => :tax(name, Rate { parts: rng.below(2 * per), per, rounding })
   }
 }
 
@@ -34,18 +37,32 @@ fn random_scope(edit rng: Rng, item_count: Size) -> Scope {
   :only(List.filled_by(rng.below(item_count + 1), _ => rng.below(item_count)))
 }
 
+// Expects the plain version's prices and taxes, or else its reason for refusing the order. Returns
+// whether the order was accepted.
+fn expect_plain_outcome(items: [Item], rules: [Rule]) -> Bool {
+  expected = plain.allocate(items, rules) catch reason {
+    expect allocate(items, rules) fails found and found == reason
+    return false
+  }
+
+  allocation = allocate(items, rules)
+  expect allocation.rule_amounts == expected.rule_amounts
+  expect allocation.record.lines.map(line => line.price) == expected.prices
+  expect allocation.record.taxes.map(tax => tax.name) == expected.taxes.keys()
+  for tax in allocation.record.taxes {
+    expect expected.taxes.get(tax.name) == tax.shares.map(share => Int(share))
+  }
+
+  expect allocation.record.paid().total()
+    == expected.prices.sum() + expected.taxes.values().sum(shares => shares.sum())
+  true
+}
+
 test "an order is priced as the plain version prices it" (seed: u64) {
   var rng = random.new(seed)
   for _ in 0..20 {
     (items, rules) = random_order(edit rng)
-    allocation = allocate(items, rules)
-    expected = plain.allocate(items, rules)
-    expect allocation.rule_amounts == expected.rule_amounts
-    expect allocation.record.lines.map(line => line.price) == expected.prices
-    expect allocation.record.taxes.map(tax => tax.name) == expected.taxes.keys()
-    for tax in allocation.record.taxes {
-      expect expected.taxes.get(tax.name) == tax.shares.map(share => Int(share))
-    }
+    expect expect_plain_outcome(items, rules)
   }
 }
 
@@ -81,10 +98,30 @@ test "refunding everything, in any order or portions, returns what the receipt s
 }
 
 // These are any values of the types, so many of the orders are refused.
-test "any order is either refused or adds up" (items: List<Item>, rules: List<Rule>) {
-  allocation = allocate(items, rules) catch _ { return }
-  expected = plain.allocate(items, rules)
-  expect allocation.rule_amounts == expected.rule_amounts
-  expect allocation.record.paid().total()
-    == expected.prices.sum() + expected.taxes.values().sum(shares => shares.sum())
+test "any order ends as it does in the plain version" (items: List<Item>, rules: List<Rule>) {
+  _ = expect_plain_outcome(items, rules)
+}
+
+// The orders cost the largest Int, give or take a cent or two, or half of it. A rule may have two
+// faults, and so may an order.
+test "every three rules at the limits end as they do in the plain version" {
+  most = Int.max_value()
+  actions: List<Action> = [
+    :amount_off(1),
+    :bundle_price(100),
+    :percent_off(Rate { parts: 50 }),
+    :percent_off(Rate { parts: most, per: most - 1 }),
+    :tax("state", Rate { parts: 1, per: most, rounding: :up }),
+    :tax("state", Rate { parts: 100 }),
+    :tax("city", Rate { parts: most, per: most - 1, rounding: :down }),
+  ]
+
+  scopes: List<Scope> = [:all, :only([1]), :only([0, 2])]
+  choices = actions.flat_map(action => scopes.map(scope => Rule { action, scope }))
+  items = [Item { price: each(most / 2 - 2, most - 3, most - 2, most - 1) }, Item { price: 2 }]
+  for first in choices {
+    for second in choices {
+      for third in choices { _ = expect_plain_outcome(items, [first, second, third]) }
+    }
+  }
 }

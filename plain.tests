@@ -1,14 +1,24 @@
 // A slow and obvious version of the package, written from SPEC.md, for the tests to compare with.
 // It calls none of the package's code.
 
-import ./refunds { Item, Rate, Rule }
+import ./refunds { Item, OrderError, Rate, Rule }
 
 // `taxes` has each tax's share for each item.
 pub data Priced { prices: List<Int>, taxes: Map<Text, List<Int>>, rule_amounts: List<Int> }
 
-pub fn allocate(items: [Item], rules: [Rule]) -> Priced {
+pub fn allocate(items: [Item], rules: [Rule]) -> Priced fails OrderError {
   var order = Priced { prices: items.map(item => Int(item.price)), taxes: Map(), rule_amounts: [] }
-  for rule in rules {
+  check_total(order)
+
+  for number, rule in rules {
+    if rule.scope is :only(chosen) and chosen.any(at => items.get(at) is none) {
+      fail :unknown_item(number)
+    }
+
+    if rule.action is :percent_off(rate) and rate.parts > rate.per {
+      fail :over_100_percent(number)
+    }
+
     // An item that the rule doesn't cover counts as free.
     weights = List.filled_by(items.size, at => match rule.scope {
       :only(chosen) if not chosen.has(at) => 0
@@ -25,29 +35,40 @@ pub fn allocate(items: [Item], rules: [Rule]) -> Priced {
     order.rule_amounts.push(shares.sum())
     if rule.action is :tax(name, _) {
       edit collected = order.taxes.get_or_insert(name, List.filled(items.size, 0))
-      for at, share in shares { collected[at] += share }
+      for at, share in shares { collected[at] = fitted(i128(collected[at]) + share) }
     } else {
       for at, share in shares { order.prices[at] -= share }
     }
+
+    check_total(order)
   }
 
   order
 }
 
+fn check_total(order: Priced) fails OrderError {
+  amounts = order.prices + order.taxes.values().flat_map(shares => shares)
+  _ = fitted(amounts.sum(cents => i128(cents)))
+}
+
+fn fitted(cents: i128) -> Int fails OrderError { Int.of(cents) else fail :too_large }
+
 fn split(weights: [Int], amount: Int) -> List<Int> {
   if amount == 0 { weights.map(_ => 0) } else { spread(weights, amount, weights.sum(), amount) }
 }
 
-fn rated(base: Int, rate: Rate) -> Int {
-  whole = Int(i128(base) * rate.parts / rate.per)
+fn rated(base: Int, rate: Rate) -> Int fails OrderError {
+  whole = i128(base) * rate.parts / rate.per
   twice_rest = 2 * (i128(base) * rate.parts % rate.per)
-  whole + Int(match rate.rounding {
+  rounds_up = match rate.rounding {
     :down | :floor => false
     :up | :ceiling => twice_rest > 0
     :half_up => twice_rest >= rate.per
     :half_down => twice_rest > rate.per
     :half_even => twice_rest > rate.per or (twice_rest == rate.per and whole % 2 == 1)
-  })
+  }
+
+  fitted(whole + Int(rounds_up))
 }
 
 // Rounds each exact share down, and then hands out the leftover cents one at a time.
