@@ -7,41 +7,52 @@ pub data Request { item: Int, quantity: Int }
 // Makes any series of refunds from a new record, skipping those that are refused. Returns the sum
 // of the prices that they paid back.
 pub fn price_paid_back(edit record: Record, requests: [Request]) -> Int {
+  spec lines = (old record).lines
+
   proved require every line in record.lines { line.returned == 0 }
   claim result <= (old record).paid().price
   claim if is_all_back(record) { result == (old record).paid().price }
+  claim if asks_for_everything(requests, lines) { result == (old record).paid().price }
+  claim has_granted(lines, requests, record.lines)
 
   var sum = 0
-  for request in requests {
+  for done, request in requests {
     invariant sum == record.lines.sum(line => due(line.price, line.returned, line.quantity))
     invariant record.lines.sum(line => line.price) == (old record).lines.sum(line => line.price)
+    invariant has_granted(lines, requests[..done], record.lines)
 
     refund = record.refund(request.item, request.quantity) catch _ { continue }
     sum += refund.price
   }
 
   prove every line in record.lines { due(line.price, line.returned, line.quantity) <= line.price }
+  proof everything_comes_back(lines, requests, record.lines)
   sum
 }
 
 // The same, for any one of the taxes.
 pub fn tax_paid_back(edit record: Record, requests: [Request], tax: Size) -> Int {
+  spec lines = (old record).lines
+
   proved require every line in record.lines { line.returned == 0 }
   proved require tax < record.taxes.size
   claim result <= (old record).paid().taxes[tax]
   claim if is_all_back(record) { result == (old record).paid().taxes[tax] }
+  claim if asks_for_everything(requests, lines) { result == (old record).paid().taxes[tax] }
 
   spec shares = record.taxes[tax].shares
   var sum = 0
-  for request in requests {
+  for done, request in requests {
     invariant record.taxes == (old record).taxes and record.lines.size == shares.size
     invariant sum == tax_due(shares, record.lines)
+    invariant has_granted(lines, requests[..done], record.lines)
 
     refund = record.refund(request.item, request.quantity) catch _ { continue }
     sum += refund.taxes[tax]
   }
 
   proof tax_due_is_bounded(shares, record.lines)
+  proof everything_comes_back(lines, requests, record.lines)
   sum
 }
 
@@ -53,6 +64,31 @@ pub proof fn due_is_nearest(amount: Int, returned: Int, quantity: Int) {
 
 pub proof fn saved_record_loads(record: Record) {
   claim Record.from_bytes(record.to_bytes()) == record
+}
+
+// Whether the requests are for each item's whole quantity, in any order and portions.
+spec fn asks_for_everything(requests: [Request], lines: [Line]) -> Bool {
+  (every request in requests { request.quantity >= 0 })
+    and every item, line in lines { asked_for(requests, item) == line.quantity }
+}
+
+spec fn asked_for(requests: [Request], item: Int) -> Int {
+  requests.sum(request => if request.item == item { request.quantity } else { 0 })
+}
+
+// How much of an item the requests bring back. Each is granted if that much remains at its turn.
+spec fn granted(requests: [Request], item: Int, bought: Int) -> Int {
+  request = requests.last() else return 0
+  before = granted(requests[..requests.size - 1], item, bought)
+  is_granted = request.item == item and 0 <= request.quantity <= bought - before
+  before + if is_granted { request.quantity } else { 0 }
+}
+
+spec fn has_granted(before: [Line], requests: [Request], after: [Line]) -> Bool {
+  after.size == before.size and every item, line in after {
+    line.quantity == before[item].quantity
+      and line.returned == granted(requests, item, line.quantity)
+  }
 }
 
 spec fn is_all_back(record: Record) -> Bool {
@@ -81,5 +117,28 @@ proof fn tax_due_is_bounded(shares: [Int], lines: [Line]) {
     last = shares.size - 1
     tax_due_is_bounded(shares[..last], lines[..last])
     due_is_bounded(shares[last], lines[last])
+  }
+}
+
+proof fn everything_comes_back(before: [Line], requests: [Request], after: [Line]) {
+  require has_granted(before, requests, after)
+  claim if asks_for_everything(requests, before) {
+    every line in after { line.returned == line.quantity }
+  }
+
+  if asks_for_everything(requests, before) {
+    prove every item, line in after { line.returned == line.quantity } by {
+      fair_requests_are_granted(requests, item, line.quantity)
+    }
+  }
+}
+
+proof fn fair_requests_are_granted(requests: [Request], item: Int, bought: Int) {
+  require every request in requests { request.quantity >= 0 }
+  require asked_for(requests, item) <= bought
+  claim granted(requests, item, bought) == asked_for(requests, item)
+
+  if requests.size > 0 {
+    fair_requests_are_granted(requests[..requests.size - 1], item, bought)
   }
 }

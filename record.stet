@@ -45,7 +45,11 @@ pub fn Line.remaining(self) -> Int {
   @quantity - @returned
 }
 
-pub fn Amounts.total(self) -> Cents { @price + @taxes.sum() }
+pub fn Amounts.total(self) -> Cents {
+  claim result == @price + @taxes.sum()
+
+  @price + @taxes.sum()
+}
 
 // How much of an amount is due once `returned` of `quantity` has come back, to the nearest cent.
 pub spec fn due(amount: Int, returned: Int, quantity: Int) -> Int {
