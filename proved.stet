@@ -1,6 +1,6 @@
 // Laws about several calls. This file is only here for its proofs, and users can't import it.
 
-import ./record { Line, Record, due }
+import ./record { Line, Record, Tax, due }
 
 pub data Request { item: Int, quantity: Int }
 
@@ -56,6 +56,48 @@ pub fn tax_paid_back(edit record: Record, requests: [Request], tax: Size) -> Int
   sum
 }
 
+// The same, for the totals that the customer is handed. None of them overflows.
+pub fn total_paid_back(edit record: Record, requests: [Request]) -> Int {
+  spec lines = (old record).lines
+
+  proved require every line in record.lines { line.returned == 0 }
+  claim result <= total_paid(old record)
+  claim if asks_for_everything(requests, lines) { result == total_paid(old record) }
+  claim never panics
+
+  spec taxes = record.taxes
+  var sum = 0
+  proof nothing_is_due_at_first(taxes, lines)
+  for done, request in requests {
+    invariant record.taxes == taxes
+    invariant sum == total_due(taxes, record.lines)
+    invariant record.lines.sum(line => line.price) == lines.sum(line => line.price)
+    invariant has_granted(lines, requests[..done], record.lines)
+
+    spec before = record.lines
+    refund = record.refund(request.item, request.quantity) catch _ { continue }
+    proof taxes_due_grow(taxes, before, record.lines, request.item, refund.taxes)
+    proof total_due_is_bounded(taxes, record.lines)
+    prove sum >= 0 by { total_due_is_bounded(taxes, before) }
+    prove sum + refund.price + refund.taxes.sum() == total_due(taxes, record.lines)
+    sum += refund.total()
+  }
+
+  proof total_due_is_bounded(taxes, record.lines)
+  proof everything_comes_back(lines, requests, record.lines)
+  sum
+}
+
+// What the customer is charged is every price and every tax, and it never overflows.
+pub fn total_paid(record: Record) -> Int {
+  claim result == record.lines.sum(line => line.price) + record.taxes.sum(tax => tax.shares.sum())
+  claim never panics
+
+  paid = record.paid()
+  proof sums_agree(record.taxes, paid.taxes)
+  paid.total()
+}
+
 // What has been refunded of an amount is never over half a cent from the exact proportion.
 pub proof fn due_is_nearest(amount: Int, returned: Int, quantity: Int) {
   require amount >= 0, 0 <= returned <= quantity, quantity > 0
@@ -100,6 +142,11 @@ spec fn tax_due(shares: [Int], lines: [Line]) -> Int {
     .sum(at => due(shares[at], lines[at].returned, lines[at].quantity))
 }
 
+spec fn total_due(taxes: [Tax], lines: [Line]) -> Int {
+  lines.sum(line => due(line.price, line.returned, line.quantity))
+    + taxes.sum(tax => tax_due(tax.shares, lines))
+}
+
 proof fn due_is_bounded(amount: Int, line: Line) {
   require amount >= 0
   claim due(amount, line.returned, line.quantity) <= amount
@@ -140,5 +187,69 @@ proof fn fair_requests_are_granted(requests: [Request], item: Int, bought: Int) 
 
   if requests.size > 0 {
     fair_requests_are_granted(requests[..requests.size - 1], item, bought)
+  }
+}
+
+proof fn sums_agree(taxes: [Tax], sums: [Int]) {
+  require sums.size == taxes.size, every at, tax in taxes { sums[at] == tax.shares.sum() }
+  claim sums.sum() == taxes.sum(tax => tax.shares.sum())
+}
+
+proof fn nothing_is_due_at_first(taxes: [Tax], lines: [Line]) {
+  require every line in lines { line.returned == 0 }
+  claim total_due(taxes, lines) == 0
+
+  prove every tax in taxes { tax_due(tax.shares, lines) == 0 }
+}
+
+proof fn taxes_due_grow(taxes: [Tax], before: [Line], after: [Line], item: Int, refunded: [Int]) {
+  require 0 <= item < before.size,
+    after == before.with_item_at(item, after.get(item) else before[item])
+  require refunded.size == taxes.size
+  require every at, tax in taxes {
+    tax.shares.size == before.size
+      and refunded[at]
+        == due(tax.shares[item], after[item].returned, after[item].quantity)
+          - due(tax.shares[item], before[item].returned, before[item].quantity)
+  }
+
+  claim taxes.sum(tax => tax_due(tax.shares, after))
+    == taxes.sum(tax => tax_due(tax.shares, before)) + refunded.sum()
+
+  if taxes.size > 0 {
+    last = taxes.size - 1
+    taxes_due_grow(taxes[..last], before, after, item, refunded[..last])
+    shares = taxes[last].shares
+    sum_differs_at(
+      range_list(0, before.size),
+      item,
+      at => due(shares[at], after[at].returned, after[at].quantity),
+      at => due(shares[at], before[at].returned, before[at].quantity),
+    )
+  }
+}
+
+proof fn total_due_is_bounded(taxes: [Tax], lines: [Line]) {
+  spec paid = lines.sum(line => line.price) + taxes.sum(tax => tax.shares.sum())
+
+  require every tax in taxes { tax.shares.size == lines.size }
+
+  claim 0 <= total_due(taxes, lines) <= paid
+  claim if every line in lines { line.returned == line.quantity } {
+    total_due(taxes, lines) == paid
+  }
+
+  prove every line in lines {
+    0 <= due(line.price, line.returned, line.quantity) <= line.price
+  }
+
+  prove every tax in taxes { 0 <= tax_due(tax.shares, lines) <= tax.shares.sum() } by {
+    tax_due_is_bounded(tax.shares, lines)
+  }
+
+  if every line in lines { line.returned == line.quantity } {
+    prove every tax in taxes { tax_due(tax.shares, lines) == tax.shares.sum() } by {
+      tax_due_is_bounded(tax.shares, lines)
+    }
   }
 }
