@@ -29,17 +29,22 @@ pub fn Ratio.new(numerator: NonNegative, denominator: Positive) -> Ratio {
   Ratio { numerator, denominator, whole: numerator / denominator, fraction }
 }
 
-// Returns `amount` times the ratio. It panics if the whole cents don't fit in an Int.
+// Returns `amount` times the ratio.
 pub inline fn Ratio.share_of(self, amount: Cents) -> Share {
+  proved require amount * @numerator / @denominator <= Int.max_value()
   claim result.cents * @denominator + result.remainder == amount * @numerator
   claim result.remainder < @denominator
+  claim never panics
+
+  spec close = amount * @whole + amount * @fraction / (1 << 64)
+  proof estimate_is_close(amount, @numerator, @denominator, @whole, @fraction, close)
+  prove close <= amount * @numerator / @denominator
 
   // The estimate is right or one too low, so what it leaves is under twice the denominator. That
   // fits in a word, so the high words of the two products cancel, and needn't be worked out.
   estimate = amount * @whole + Int(u64(amount).mul_high(@fraction))
   denominator = u64(@denominator)
   rest = u64(amount) *% u64(@numerator) -% u64(estimate) *% denominator
-  proof estimate_is_close(amount, @numerator, @denominator, @whole, @fraction, estimate)
   is_low = rest >= denominator
   Share { cents: estimate + Int(is_low), remainder: if is_low { rest - denominator } else { rest } }
 }

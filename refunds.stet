@@ -5,7 +5,7 @@ pub module
 
 import ./ratio { Ratio }
 import ./record { record_of }
-import ./spread { spread }
+import ./spread { is_within_a_cent, spread }
 
 pub type Cents = ratio.Cents
 pub type NonNegative = ratio.NonNegative
@@ -156,6 +156,8 @@ fn find_or_add_tax(edit taxes: List<Tax>, name: Str, item_count: Size) -> Size {
 // Returns the ratio that gives each item's exact share, and the rule's amount in whole cents, for
 // items that cost `base` together.
 fn terms_of(action: Action, base: Cents, number: Size) -> (Ratio, Cents) fails OrderError {
+  claim if succeeds { is_within_a_cent(result.1, base, result.0) }
+
   match action {
     :amount_off(amount) => fixed_terms(min(amount, base), base)
     :bundle_price(price) => fixed_terms(max(base - price, 0), base)

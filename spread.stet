@@ -1,5 +1,7 @@
 // Splits a whole number of cents among prices, by the method of largest remainders.
 
+part proofs/spread
+
 import sorted
 import ./ratio { Cents, Ratio }
 
@@ -15,6 +17,7 @@ pub fn spread(
   edit scratch: [u64],
 ) {
   require shares.size == prices.size, scratch.size == 2 * prices.size
+  proved require is_within_a_cent(total, prices.sum(), ratio)
   claim shares.sum() == total
   claim every at, price in prices { is_within_a_cent(shares[at], price, ratio) }
   claim follows_remainders(prices, ratio, shares)
@@ -24,12 +27,19 @@ pub fn spread(
     every at, price in prices { shares[at] <= price }
   }
 
+  claim never panics
+
   size = prices.size
+  proof leftover_fits(prices, ratio, total)
   leftover = total - round_down(prices, ratio, edit shares, edit scratch[..size])
+  prove scratch[..size].count(remainder => remainder > 0)
+    == prices.count(price => remainder_of(price, ratio) > 0)
   if leftover == 0 { return }
 
-  cutoff = nth_largest(scratch[..size], leftover, edit scratch[size..])
-  add_leftover(edit shares, scratch[..size], leftover, cutoff)
+  guess = guess_nth_largest(scratch[..size], leftover, edit scratch[size..])
+  (cutoff, over) = nth_largest(scratch[..size], leftover, guess)
+  proof cutoff_is_positive(scratch[..size], leftover, cutoff)
+  add_leftover(edit shares, scratch[..size], cutoff, leftover - over)
 }
 
 // Splits each exact share into whole cents and a remainder, and returns the sum of the cents.
@@ -40,15 +50,21 @@ fn round_down(
   edit remainders: [u64],
 ) -> Cents {
   require shares.size == prices.size, remainders.size == prices.size
-  claim result == shares.sum()
+  proved require prices.sum(price => whole_cents(price, ratio)) <= Int.max_value()
+  claim result == shares.sum() and result == prices.sum(price => whole_cents(price, ratio))
   claim every at, price in prices {
     shares[at] == whole_cents(price, ratio) and remainders[at] == remainder_of(price, ratio)
   }
 
+  claim never panics
+
   var sum = 0
+  prove every price in prices { whole_cents(price, ratio) >= 0 }
   for at, price in prices {
     invariant sum == shares[..at].sum()
+    invariant sum == prices[..at].sum(earlier => whole_cents(earlier, ratio))
 
+    prove sum + whole_cents(price, ratio) <= prices.sum(other => whole_cents(other, ratio))
     share = ratio.share_of(price)
     shares[at] = share.cents
     remainders[at] = share.remainder
@@ -58,20 +74,41 @@ fn round_down(
   sum
 }
 
-// The largest is number 1.
-fn nth_largest(remainders: [u64], n: Int, edit scratch: [u64]) -> u64 {
+// The largest is number 1. Nothing is proved about the order that `select_nth` leaves, so its
+// answer is only a guess.
+fn guess_nth_largest(remainders: [u64], n: Int, edit scratch: [u64]) -> u64 {
+  require 1 <= n <= remainders.size, scratch.size == remainders.size
+
   scratch.copy_from(remainders)
   sorted.select_nth(edit scratch, n - 1, (a, b) => a > b)
   scratch[n - 1]
 }
 
-// Gives a cent to each share whose remainder is over `cutoff`, and what's left to the first ones
-// that are level with it. The loop has no branches, since who gets a cent is hard to predict.
-fn add_leftover(edit shares: [Cents], remainders: [u64], leftover: Int, cutoff: u64) {
-  require shares.size == remainders.size
-  spec before = old shares
+// Returns the nth largest remainder, and how many are over it. A wrong guess only costs a sort.
+fn nth_largest(remainders: [u64], n: Int, guess: u64) -> (u64, Int) {
+  require 1 <= n <= remainders.size
+  claim result.1 == remainders.count(remainder => remainder > result.0)
+  claim is_nth_largest(remainders, n, result.0)
 
-  claim shares.sum() == before.sum() + leftover
+  over = remainders.count(remainder => remainder > guess)
+  if over < n <= remainders.count(remainder => remainder >= guess) { return (guess, over) }
+
+  rising = remainders.sorted()
+  found = rising[rising.size - n]
+  proof sorted_has_nth_largest(rising, n)
+  (found, remainders.count(remainder => remainder > found))
+}
+
+// Gives a cent to each share whose remainder is over `cutoff`, and to the first `ties` that are
+// level with it. The loop has no branches, since who gets a cent is hard to predict.
+fn add_leftover(edit shares: [Cents], remainders: [u64], cutoff: u64, ties: Int) {
+  spec before = old shares
+  spec total = before.sum() + remainders.count(remainder => remainder > cutoff) + ties
+
+  require shares.size == remainders.size
+  proved require cutoff > 0 and 0 <= ties <= remainders.count(remainder => remainder == cutoff)
+  proved require total <= Int.max_value()
+  claim shares.sum() == total
   claim every at, remainder in remainders {
     shares[at] == before[at] or (shares[at] == before[at] + 1 and remainder > 0)
   }
@@ -84,10 +121,12 @@ fn add_leftover(edit shares: [Cents], remainders: [u64], leftover: Int, cutoff: 
     }
   }
 
-  var for_ties = leftover - remainders.count(remainder => remainder > cutoff)
+  claim never panics
+
+  var for_ties = ties
   for at, remainder in remainders {
-    invariant shares.sum() + for_ties + remainders[at..].count(other => other > cutoff)
-      == before.sum() + leftover
+    invariant shares.sum() + for_ties + remainders[at..].count(other => other > cutoff) == total
+    invariant 0 <= for_ties <= remainders[at..].count(other => other == cutoff)
     invariant every i in 0..at {
       (shares[i] == before[i] + 1 and remainders[i] >= cutoff)
         or (shares[i] == before[i] and remainders[i] <= cutoff)
@@ -103,9 +142,6 @@ fn add_leftover(edit shares: [Cents], remainders: [u64], leftover: Int, cutoff: 
     shares[at] += Int((remainder > cutoff) | wins_tie)
     for_ties -= Int(wins_tie)
   }
-
-  // These few comparisons mean that no mistake in the cutoff can become a wrong price.
-  if for_ties != 0 or cutoff == 0 { panic("the cutoff doesn't fit the leftover cents") }
 }
 
 // The claims above are written in terms of these definitions, which are never compiled.
@@ -116,8 +152,13 @@ spec fn remainder_of(price: Int, ratio: Ratio) -> Int {
   price * ratio.numerator % ratio.denominator
 }
 
-spec fn is_within_a_cent(share: Int, price: Int, ratio: Ratio) -> Bool {
+pub spec fn is_within_a_cent(share: Int, price: Int, ratio: Ratio) -> Bool {
   (share * ratio.denominator - price * ratio.numerator).abs() < ratio.denominator
+}
+
+spec fn is_nth_largest(remainders: [u64], n: Int, found: u64) -> Bool {
+  remainders.count(remainder => remainder > found) < n
+    and n <= remainders.count(remainder => remainder >= found)
 }
 
 spec fn outranks(remainder: Int, at: Int, other_remainder: Int, other_at: Int) -> Bool {

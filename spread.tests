@@ -38,6 +38,22 @@ test "remainders that a float couldn't tell apart" {
 
 test "no prices have no shares" { expect shares_of([], 1, 3, 0).is_empty() }
 
+// The proofs hold whatever is guessed, but a wrong guess would be slow.
+test "the guess is right, and a wrong one is put right" (seed: u64) {
+  var rng = random.new(seed)
+  limit = 1 << rng.below(63)
+  remainders = List.filled_by(1 + rng.below(60), _ => u64(rng.below(limit)))
+  falling = remainders.sorted().reversed()
+  var scratch = List.filled(remainders.size, u64(0))
+  for at, expected in falling {
+    expect guess_nth_largest(remainders, at + 1, edit scratch) == expected
+    for guess in [expected, 0, expected + 1, falling[0], remainders[at], u64.max_value()] {
+      (found, over) = nth_largest(remainders, at + 1, guess)
+      expect found == expected and over == falling.find(expected)
+    }
+  }
+}
+
 test "every small case matches the plain version" {
   for digits in 0..256 {
     prices = List<Cents>.filled_by(4, at => (digits >> (2 * at)) & 3)
