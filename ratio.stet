@@ -3,6 +3,8 @@
 // A rule applies one ratio to many prices, so the division is done once, when the ratio is made.
 // Each price then takes a few multiplications, in half the time of a 128-bit division.
 
+import ./fair { Fraction }
+
 pub type Cents = Int where it >= 0
 pub type NonNegative = Int where it >= 0
 pub type Positive = Int where it >= 1
@@ -27,6 +29,10 @@ pub fn Ratio.new(numerator: NonNegative, denominator: Positive) -> Ratio {
 
   (fraction, _) = u64(numerator % denominator).div_wide(0, u64(denominator))
   Ratio { numerator, denominator, whole: numerator / denominator, fraction }
+}
+
+pub spec fn Ratio.exact(self) -> Fraction {
+  Fraction { numerator: @numerator, denominator: @denominator }
 }
 
 // Returns `amount` times the ratio.

@@ -3,9 +3,10 @@
 
 pub module
 
+import ./fair { is_within_a_cent }
 import ./ratio { Ratio }
 import ./record { record_of }
-import ./spread { is_within_a_cent, spread }
+import ./spread { spread }
 
 pub type Cents = ratio.Cents
 pub type NonNegative = ratio.NonNegative
@@ -156,7 +157,7 @@ fn find_or_add_tax(edit taxes: List<Tax>, name: Str, item_count: Size) -> Size {
 // Returns the ratio that gives each item's exact share, and the rule's amount in whole cents, for
 // items that cost `base` together.
 fn terms_of(action: Action, base: Cents, number: Size) -> (Ratio, Cents) fails OrderError {
-  claim if succeeds { is_within_a_cent(result.1, base, result.0) }
+  claim if succeeds { is_within_a_cent(result.1, base, result.0.exact()) }
 
   match action {
     :amount_off(amount) => fixed_terms(min(amount, base), base)

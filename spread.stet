@@ -3,6 +3,7 @@
 part proofs/spread
 
 import sorted
+import ./fair { Fraction, is_fair, is_within_a_cent, outranks, remainder_of, whole_cents }
 import ./ratio { Cents, Ratio }
 
 // Sets each of `shares` to its price times `ratio`, rounded down or up so that they add up to
@@ -16,11 +17,11 @@ pub fn spread(
   edit shares: [Cents],
   edit scratch: [u64],
 ) {
+  spec rate = ratio.exact()
+
   require shares.size == prices.size, scratch.size == 2 * prices.size
-  proved require is_within_a_cent(total, prices.sum(), ratio)
-  claim shares.sum() == total
-  claim every at, price in prices { is_within_a_cent(shares[at], price, ratio) }
-  claim follows_remainders(prices, ratio, shares)
+  proved require is_within_a_cent(total, prices.sum(), rate)
+  claim is_fair(prices, rate, total, shares)
 
   // A discount of up to 100% never takes more from an item than it costs.
   claim if ratio.numerator <= ratio.denominator {
@@ -30,10 +31,10 @@ pub fn spread(
   claim never panics
 
   size = prices.size
-  proof leftover_fits(prices, ratio, total)
+  proof leftover_fits(prices, rate, total)
   leftover = total - round_down(prices, ratio, edit shares, edit scratch[..size])
   prove scratch[..size].count(remainder => remainder > 0)
-    == prices.count(price => remainder_of(price, ratio) > 0)
+    == prices.count(price => remainder_of(price, rate) > 0)
   if leftover == 0 { return }
 
   guess = guess_nth_largest(scratch[..size], leftover, edit scratch[size..])
@@ -49,22 +50,24 @@ fn round_down(
   edit shares: [Cents],
   edit remainders: [u64],
 ) -> Cents {
+  spec rate = ratio.exact()
+
   require shares.size == prices.size, remainders.size == prices.size
-  proved require prices.sum(price => whole_cents(price, ratio)) <= Int.max_value()
-  claim result == shares.sum() and result == prices.sum(price => whole_cents(price, ratio))
+  proved require prices.sum(price => whole_cents(price, rate)) <= Int.max_value()
+  claim result == shares.sum() and result == prices.sum(price => whole_cents(price, rate))
   claim every at, price in prices {
-    shares[at] == whole_cents(price, ratio) and remainders[at] == remainder_of(price, ratio)
+    shares[at] == whole_cents(price, rate) and remainders[at] == remainder_of(price, rate)
   }
 
   claim never panics
 
   var sum = 0
-  prove every price in prices { whole_cents(price, ratio) >= 0 }
+  prove every price in prices { whole_cents(price, rate) >= 0 }
   for at, price in prices {
     invariant sum == shares[..at].sum()
-    invariant sum == prices[..at].sum(earlier => whole_cents(earlier, ratio))
+    invariant sum == prices[..at].sum(earlier => whole_cents(earlier, rate))
 
-    prove sum + whole_cents(price, ratio) <= prices.sum(other => whole_cents(other, ratio))
+    prove sum + whole_cents(price, rate) <= prices.sum(other => whole_cents(other, rate))
     share = ratio.share_of(price)
     shares[at] = share.cents
     remainders[at] = share.remainder
@@ -144,40 +147,7 @@ fn add_leftover(edit shares: [Cents], remainders: [u64], cutoff: u64, ties: Int)
   }
 }
 
-// The claims above are written in terms of these definitions, which are never compiled.
-
-spec fn whole_cents(price: Int, ratio: Ratio) -> Int { price * ratio.numerator / ratio.denominator }
-
-spec fn remainder_of(price: Int, ratio: Ratio) -> Int {
-  price * ratio.numerator % ratio.denominator
-}
-
-pub spec fn is_within_a_cent(share: Int, price: Int, ratio: Ratio) -> Bool {
-  (share * ratio.denominator - price * ratio.numerator).abs() < ratio.denominator
-}
-
 spec fn is_nth_largest(remainders: [u64], n: Int, found: u64) -> Bool {
   remainders.count(remainder => remainder > found) < n
     and n <= remainders.count(remainder => remainder >= found)
-}
-
-spec fn outranks(remainder: Int, at: Int, other_remainder: Int, other_at: Int) -> Bool {
-  remainder > other_remainder or (remainder == other_remainder and at < other_at)
-}
-
-// Whether each share that got a leftover cent had a better right to it than each that didn't.
-spec fn follows_remainders(prices: [Cents], ratio: Ratio, shares: [Cents]) -> Bool {
-  shares.size == prices.size and every winner in 0..prices.size {
-    every loser in 0..prices.size {
-      if shares[winner] > whole_cents(prices[winner], ratio)
-          and shares[loser] <= whole_cents(prices[loser], ratio) {
-        outranks(
-          remainder_of(prices[winner], ratio),
-          winner,
-          remainder_of(prices[loser], ratio),
-          loser,
-        )
-      }
-    }
-  }
 }

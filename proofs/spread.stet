@@ -3,25 +3,27 @@
 part of spread
 
 // Rounding down never overshoots the total, and leaves at most a cent for each inexact share.
-proof fn leftover_fits(prices: [Cents], ratio: Ratio, total: Int) {
-  spec leftover = total - prices.sum(price => whole_cents(price, ratio))
+proof fn leftover_fits(prices: [Cents], rate: Fraction, total: Int) {
+  spec leftover = total - prices.sum(price => whole_cents(price, rate))
 
-  require is_within_a_cent(total, prices.sum(), ratio)
+  require rate.numerator >= 0, is_within_a_cent(total, prices.sum(), rate)
 
-  claim 0 <= leftover <= prices.count(price => remainder_of(price, ratio) > 0)
+  claim 0 <= leftover <= prices.count(price => remainder_of(price, rate) > 0)
 
-  rounding_down_loses_little(prices, ratio)
-  inexact = prices.count(price => remainder_of(price, ratio) > 0)
-  prove -ratio.denominator < leftover * ratio.denominator < (inexact + 1) * ratio.denominator
+  rounding_down_loses_little(prices, rate)
+  inexact = prices.count(price => remainder_of(price, rate) > 0)
+  prove -rate.denominator < leftover * rate.denominator < (inexact + 1) * rate.denominator
 }
 
-proof fn rounding_down_loses_little(prices: [Cents], ratio: Ratio) {
-  spec lost = prices.sum() * ratio.numerator
-    - prices.sum(price => whole_cents(price, ratio)) * ratio.denominator
+proof fn rounding_down_loses_little(prices: [Cents], rate: Fraction) {
+  spec lost =
+    prices.sum() * rate.numerator - prices.sum(price => whole_cents(price, rate)) * rate.denominator
 
-  claim 0 <= lost <= prices.count(price => remainder_of(price, ratio) > 0) * ratio.denominator
+  require rate.numerator >= 0
 
-  if prices.size > 0 { rounding_down_loses_little(prices[..prices.size - 1], ratio) }
+  claim 0 <= lost <= prices.count(price => remainder_of(price, rate) > 0) * rate.denominator
+
+  if prices.size > 0 { rounding_down_loses_little(prices[..prices.size - 1], rate) }
 }
 
 proof fn sorted_has_nth_largest(rising: [u64], n: Int) {
