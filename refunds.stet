@@ -3,7 +3,13 @@
 
 pub module
 
-import ./fair { is_within_a_cent }
+part proofs/refunds
+
+import ./fair { Fraction, is_fair, is_within_a_cent, outranks, remainder_of, whole_cents }
+import ./pricing {
+  amount_of, covered_prices, covers, is_spread_fairly, prices_left, rate_of, rule_amount,
+  rule_shares,
+}
 import ./ratio { Ratio }
 import ./record { record_of }
 import ./spread { spread }
@@ -70,6 +76,21 @@ pub fn allocate(items: [Item], rules: [Rule]) -> Allocation fails OrderError {
       and result.record.taxes.sum(tax => tax.shares.sum()) == tax_total(rules, result.rule_amounts)
   }
 
+  // Each rule comes to what it should at the prices that the earlier ones left, and is spread by
+  // largest remainders over just the items that it covers. The record has the prices that remain.
+  claim if succeeds {
+    every number, rule in rules {
+      result.rule_amounts[number] == rule_amount(prices_left(items, rules, number), rule)
+        and is_spread_fairly(prices_left(items, rules, number), rule)
+    }
+  }
+
+  claim if succeeds {
+    every at, line in result.record.lines {
+      line.price == prices_left(items, rules, rules.size)[at]
+    }
+  }
+
   // As long as the order's total fits in an Int, so does every other sum.
   var total = 0
   for item in items { total = total.checked_add(item.price) else fail :too_large }
@@ -87,15 +108,22 @@ pub fn allocate(items: [Item], rules: [Rule]) -> Allocation fails OrderError {
     invariant rule_amounts.size == number and prices.size == items.size
     invariant prices.sum() == items.sum(item => item.price) - discount_total(rules, rule_amounts)
     invariant taxes.sum(tax => tax.shares.sum()) == tax_total(rules, rule_amounts)
+    invariant prices == prices_left(items, rules, number)
+    invariant every done in 0..number {
+      rule_amounts[done] == rule_amount(prices_left(items, rules, done), rules[done])
+        and is_spread_fairly(prices_left(items, rules, done), rules[done])
+    }
 
     if not find_covered(rule.scope, items.size, edit covered) { fail :unknown_item(number) }
     size = covered.size
     for at, item in covered { base[at] = prices[item] }
+    proof base_is_covered_prices(prices, rule.scope, covered, base[..size])
 
     (rate, amount) = terms_of(rule.action, base[..size].sum(), number)
     change = if rule.action is :tax(_, _) { amount } else { -amount }
     total = total.checked_add(change) else fail :too_large
     spread(base[..size], rate, amount, edit shares[..size], edit scratch[..2 * size])
+    proof shares_are_the_rules(prices, rule, covered, base[..size], shares[..size])
     rule_amounts.push(amount)
 
     if rule.action is :tax(name, _) {
@@ -112,6 +140,8 @@ pub fn allocate(items: [Item], rules: [Rule]) -> Allocation fails OrderError {
 // Lists the scope's items once each, in the order of the items, since that's what settles a tie.
 // Returns false if one of them isn't in the order.
 fn find_covered(scope: Scope, item_count: Size, edit covered: List<Int>) -> Bool {
+  claim if result { lists_scope(covered, scope, item_count) }
+
   covered.clear()
   match scope {
     :all => for item in 0..item_count { covered.push(item) }
@@ -128,10 +158,22 @@ fn find_covered(scope: Scope, item_count: Size, edit covered: List<Int>) -> Bool
 
 fn take_off(edit prices: [Cents], covered: [Int], shares: [Cents]) {
   require shares.size == covered.size
+  proved require are_positions(covered, prices.size)
   claim prices.sum() == (old prices).sum() - shares.sum()
   claim every item, price in prices { price <= (old prices)[item] }
+  claim every item, price in prices {
+    price == (old prices)[item] - by_item(covered, shares, prices.size)[item]
+  }
 
-  for at, item in covered { prices[item] -= shares[at] }
+  spec all = by_item(covered, shares, prices.size)
+  proof by_item_has_values(covered, shares, prices.size)
+  for at, item in covered {
+    invariant every other, price in prices {
+      price == (old prices)[other] - if covered[..at].has(other) { all[other] } else { 0 }
+    }
+
+    prices[item] -= shares[at]
+  }
 }
 
 fn collect(edit taxes: List<Tax>, name: Str, item_count: Size, covered: [Int], shares: [Cents]) {
@@ -158,6 +200,9 @@ fn find_or_add_tax(edit taxes: List<Tax>, name: Str, item_count: Size) -> Size {
 // items that cost `base` together.
 fn terms_of(action: Action, base: Cents, number: Size) -> (Ratio, Cents) fails OrderError {
   claim if succeeds { is_within_a_cent(result.1, base, result.0.exact()) }
+  claim if succeeds {
+    result.0.exact() == rate_of(action, base) and result.1 == amount_of(action, base)
+  }
 
   match action {
     :amount_off(amount) => fixed_terms(min(amount, base), base)

@@ -1,0 +1,85 @@
+// What an order's rules mean, for the claims on `allocate`. These definitions are never compiled,
+// their numbers have no limit, and they call none of the package's code.
+
+import ./fair { Fraction, fair_shares, is_fair }
+import ./refunds { Action, Item, Rate, Rule, Scope }
+
+// The prices that the first `done` rules leave.
+pub spec fn prices_left(items: [Item], rules: [Rule], done: Int) -> [Int] {
+  decreases done
+  claim result.size == items.size
+
+  if not (0 < done <= rules.size) { return items.map(item => Int(item.price)) }
+  before = prices_left(items, rules, done - 1)
+  rule = rules[done - 1]
+  if rule.action is :tax(_, _) { return before }
+  range_list(0, before.size).map(item => before[item] - rule_shares(before, rule)[item])
+}
+
+// What a rule comes to at these prices.
+pub spec fn rule_amount(prices: [Int], rule: Rule) -> Int {
+  amount_of(rule.action, covered_prices(prices, rule.scope).sum())
+}
+
+// Each item's share of that.
+pub spec fn rule_shares(prices: [Int], rule: Rule) -> [Int] {
+  claim result.size == prices.size
+
+  covered = covered_prices(prices, rule.scope)
+  fair_shares(covered, rate_of(rule.action, covered.sum()), rule_amount(prices, rule))
+}
+
+// Whether the rule's whole amount is split by largest remainders, and the items that it doesn't
+// cover get none of it.
+pub spec fn is_spread_fairly(prices: [Int], rule: Rule) -> Bool {
+  covered = covered_prices(prices, rule.scope)
+  shares = rule_shares(prices, rule)
+  is_fair(covered, rate_of(rule.action, covered.sum()), rule_amount(prices, rule), shares)
+    and every item, share in shares { covers(rule.scope, item) or share == 0 }
+}
+
+pub spec fn covers(scope: Scope, item: Int) -> Bool {
+  match scope {
+    :all => true
+    :only(chosen) => chosen.has(item)
+  }
+}
+
+// An item that the rule doesn't cover counts as free.
+pub spec fn covered_prices(prices: [Int], scope: Scope) -> [Int] {
+  claim result.size == prices.size
+
+  range_list(0, prices.size).map(item => if covers(scope, item) { prices[item] } else { 0 })
+}
+
+// What an action comes to, for items that cost `base` together.
+pub spec fn amount_of(action: Action, base: Int) -> Int {
+  match action {
+    :amount_off(cents) => if cents > base { base } else { cents }
+    :bundle_price(cents) => if cents > base { 0 } else { base - cents }
+    :percent_off(rate) | :tax(_, rate) => rounded(base, rate)
+  }
+}
+
+// The fraction of an item's price that's its exact share.
+pub spec fn rate_of(action: Action, base: Int) -> Fraction {
+  match action {
+    :percent_off(rate) | :tax(_, rate) => Fraction { numerator: rate.parts, denominator: rate.per }
+    :amount_off(_) | :bundle_price(_) => Fraction {
+      numerator: amount_of(action, base),
+      denominator: max(base, 1),
+    }
+  }
+}
+
+pub spec fn rounded(base: Int, rate: Rate) -> Int {
+  whole = base * rate.parts / rate.per
+  twice_rest = 2 * (base * rate.parts % rate.per)
+  whole + Int(match rate.rounding {
+    :down | :floor => false
+    :up | :ceiling => twice_rest > 0
+    :half_up => twice_rest >= rate.per
+    :half_down => twice_rest > rate.per
+    :half_even => twice_rest > rate.per or (twice_rest == rate.per and whole % 2 == 1)
+  })
+}

@@ -1,0 +1,136 @@
+// The lemmas for refunds.stet. The code lists only the items that a rule covers, and pricing.stet
+// has a number for every item, so most of these carry a fact from one form to the other.
+
+part of refunds
+
+// Whether `covered` has the scope's items, once each and in order.
+spec fn lists_scope(covered: [Int], scope: Scope, item_count: Int) -> Bool {
+  are_positions(covered, item_count)
+    and every item in 0..item_count { covered.has(item) == covers(scope, item) }
+}
+
+spec fn are_positions(covered: [Int], item_count: Int) -> Bool {
+  (every item in covered { 0 <= item < item_count }) and every later in 0..covered.size {
+    every earlier in 0..later { covered[earlier] < covered[later] }
+  }
+}
+
+// A number for every item, which is its value if it's covered, and otherwise 0.
+spec fn by_item(covered: [Int], values: [Int], item_count: Int) -> [Int] {
+  claim result.size == max(item_count, 0)
+
+  range_list(0, item_count)
+    .map(item => if covered.find(item) is some(at) { values.get(at) else 0 } else { 0 })
+}
+
+proof fn by_item_has_values(covered: [Int], values: [Int], item_count: Int) {
+  spec all = by_item(covered, values, item_count)
+
+  require are_positions(covered, item_count), values.size == covered.size
+
+  claim every at, item in covered { all[item] == values[at] }
+  claim every item in 0..item_count { covered.has(item) or all[item] == 0 }
+}
+
+proof fn by_item_keeps_sum(covered: [Int], values: [Int], item_count: Int) {
+  require are_positions(covered, item_count), values.size == covered.size
+  claim by_item(covered, values, item_count).sum() == values.sum()
+
+  all = by_item(covered, values, item_count)
+  by_item_has_values(covered, values, item_count)
+  if covered.size > 0 {
+    last = covered.size - 1
+    by_item_keeps_sum(covered[..last], values[..last], item_count)
+    by_item_has_values(covered[..last], values[..last], item_count)
+    earlier = by_item(covered[..last], values[..last], item_count)
+    prove earlier[covered[last]] == 0
+    prove every item in 0..item_count { item == covered[last] or all[item] == earlier[item] }
+    prove all == earlier.with_item_at(covered[last], values[last])
+  } else {
+    prove every value in all { value == 0 }
+  }
+}
+
+proof fn base_is_covered_prices(prices: [Int], scope: Scope, covered: [Int], base: [Int]) {
+  require lists_scope(covered, scope, prices.size), base.size == covered.size
+  require every at, item in covered { base[at] == prices[item] }
+  claim by_item(covered, base, prices.size) == covered_prices(prices, scope)
+  claim base.sum() == covered_prices(prices, scope).sum()
+
+  by_item_has_values(covered, base, prices.size)
+  by_item_keeps_sum(covered, base, prices.size)
+  prove every item in 0..prices.size {
+    by_item(covered, base, prices.size)[item] == covered_prices(prices, scope)[item]
+  }
+}
+
+// An item that isn't covered has no remainder, so it never has a right to a leftover cent.
+proof fn by_item_stays_fair(
+  covered: [Int],
+  base: [Int],
+  rate: Fraction,
+  amount: Int,
+  shares: [Int],
+  item_count: Int,
+) {
+  spec all_prices = by_item(covered, base, item_count)
+  spec all_shares = by_item(covered, shares, item_count)
+
+  require are_positions(covered, item_count), base.size == covered.size
+  require rate.numerator >= 0, every price in base { price >= 0 }
+  require is_fair(base, rate, amount, shares)
+
+  claim is_fair(all_prices, rate, amount, all_shares)
+
+  by_item_has_values(covered, base, item_count)
+  by_item_has_values(covered, shares, item_count)
+  by_item_keeps_sum(covered, shares, item_count)
+  prove every item in 0..item_count { is_within_a_cent(all_shares[item], all_prices[item], rate) }
+  prove every winner in 0..item_count {
+    every loser in 0..item_count {
+      if all_shares[winner] > whole_cents(all_prices[winner], rate)
+          and all_shares[loser] <= whole_cents(all_prices[loser], rate) {
+        outranks(
+          remainder_of(all_prices[winner], rate),
+          winner,
+          remainder_of(all_prices[loser], rate),
+          loser,
+        )
+      }
+    }
+  } by {
+    if covered.find(winner) is some(at) {
+      fair.is_rounded_either_way(shares[at], base[at], rate)
+      if covered.find(loser) is some(other) { prove (at < other) == (winner < loser) }
+    }
+  }
+}
+
+proof fn shares_are_the_rules(
+  prices: [Int],
+  rule: Rule,
+  covered: [Int],
+  base: [Int],
+  shares: [Int],
+) {
+  spec rate = rate_of(rule.action, base.sum())
+
+  require lists_scope(covered, rule.scope, prices.size), base.size == covered.size
+  require every at, item in covered { base[at] == prices[item] }
+  require rate.numerator >= 0, every price in prices { price >= 0 }
+  require is_fair(base, rate, amount_of(rule.action, base.sum()), shares)
+
+  claim by_item(covered, shares, prices.size) == rule_shares(prices, rule)
+  claim is_spread_fairly(prices, rule)
+
+  amount = amount_of(rule.action, base.sum())
+  base_is_covered_prices(prices, rule.scope, covered, base)
+  by_item_stays_fair(covered, base, rate, amount, shares, prices.size)
+  by_item_has_values(covered, shares, prices.size)
+  fair.only_one_split_is_fair(
+    covered_prices(prices, rule.scope),
+    rate,
+    amount,
+    by_item(covered, shares, prices.size),
+  )
+}
