@@ -2,7 +2,7 @@
 // their numbers have no limit, and they call none of the package's code.
 
 import ./fair { Fraction, fair_shares, is_fair }
-import ./refunds { Action, Item, Rate, Rule, Scope }
+import ./refunds { Action, Item, Rate, Rule, Scope, Tax }
 
 // The prices that the first `done` rules leave.
 pub spec fn prices_left(items: [Item], rules: [Rule], done: Int) -> [Int] {
@@ -14,6 +14,47 @@ pub spec fn prices_left(items: [Item], rules: [Rule], done: Int) -> [Int] {
   rule = rules[done - 1]
   if rule.action is :tax(_, _) { return before }
   range_list(0, before.size).map(item => before[item] - rule_shares(before, rule)[item])
+}
+
+// Whether `taxes` has one tax for each name in the first `done` rules, in the order that they were
+// first named, and each has just what the rules with its name collected.
+pub spec fn are_the_taxes(taxes: [Tax], items: [Item], rules: [Rule], done: Int) -> Bool {
+  taxes.map(tax => tax.name) == tax_names(rules, done) and every tax in taxes {
+    tax.shares.size == items.size and every item, share in tax.shares {
+      share == tax_collected(items, rules, done, tax.name, item)
+    }
+  }
+}
+
+pub spec fn tax_names(rules: [Rule], done: Int) -> [Text] {
+  decreases done
+  claim every later in 0..result.size {
+    every earlier in 0..later { result[earlier] != result[later] }
+  }
+
+  if not (0 < done <= rules.size) { return [] }
+  before = tax_names(rules, done - 1)
+  if rules[done - 1].action is :tax(name, _) and not before.has(name) {
+    before + [name]
+  } else {
+    before
+  }
+}
+
+// What the first `done` rules collect on an item under one name.
+pub spec fn tax_collected(items: [Item], rules: [Rule], done: Int, name: Text, item: Int) -> Int {
+  decreases done
+  claim tax_names(rules, done).has(name) or result == 0
+
+  if not (0 < done <= rules.size and 0 <= item < items.size) { return 0 }
+  rule = rules[done - 1]
+  share = rule_shares(prices_left(items, rules, done - 1), rule)[item]
+  tax_collected(items, rules, done - 1, name, item)
+    + if is_tax_named(rule, name) { share } else { 0 }
+}
+
+pub spec fn is_tax_named(rule: Rule, name: Text) -> Bool {
+  rule.action is :tax(other, _) and other == name
 }
 
 // What a rule comes to at these prices.

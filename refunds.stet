@@ -7,8 +7,8 @@ part proofs/refunds
 
 import ./fair { Fraction, is_fair, is_within_a_cent, outranks, remainder_of, whole_cents }
 import ./pricing {
-  amount_of, covered_prices, covers, is_spread_fairly, prices_left, rate_of, rule_amount,
-  rule_shares,
+  amount_of, are_the_taxes, is_tax_named, tax_collected, tax_names, covered_prices, covers,
+  is_spread_fairly, prices_left, rate_of, rule_amount, rule_shares,
 }
 import ./ratio { Ratio }
 import ./record { record_of }
@@ -91,6 +91,9 @@ pub fn allocate(items: [Item], rules: [Rule]) -> Allocation fails OrderError {
     }
   }
 
+  // Each tax is kept under its own name.
+  claim if succeeds { are_the_taxes(result.record.taxes, items, rules, rules.size) }
+
   // As long as the order's total fits in an Int, so does every other sum.
   var total = 0
   for item in items { total = total.checked_add(item.price) else fail :too_large }
@@ -108,6 +111,7 @@ pub fn allocate(items: [Item], rules: [Rule]) -> Allocation fails OrderError {
     invariant rule_amounts.size == number and prices.size == items.size
     invariant prices.sum() == items.sum(item => item.price) - discount_total(rules, rule_amounts)
     invariant taxes.sum(tax => tax.shares.sum()) == tax_total(rules, rule_amounts)
+    invariant are_the_taxes(taxes, items, rules, number)
     invariant prices == prices_left(items, rules, number)
     invariant every done in 0..number {
       rule_amounts[done] == rule_amount(prices_left(items, rules, done), rules[done])
@@ -127,7 +131,9 @@ pub fn allocate(items: [Item], rules: [Rule]) -> Allocation fails OrderError {
     rule_amounts.push(amount)
 
     if rule.action is :tax(name, _) {
+      spec earlier = taxes
       collect(edit taxes, name, items.size, covered, shares[..size])
+      proof taxes_follow_the_rule(earlier, taxes, items, rules, number, name)
     } else {
       take_off(edit prices, covered, shares[..size])
     }
@@ -178,13 +184,21 @@ fn take_off(edit prices: [Cents], covered: [Int], shares: [Cents]) {
 
 fn collect(edit taxes: List<Tax>, name: Str, item_count: Size, covered: [Int], shares: [Cents]) {
   require shares.size == covered.size
+  proved require are_positions(covered, item_count)
+  proved require every tax in taxes { tax.shares.size == item_count }
+  claim has_collected(old taxes, taxes, name, by_item(covered, shares, item_count))
   claim taxes.sum(tax => tax.shares.sum())
     == (old taxes).sum(tax => tax.shares.sum()) + shares.sum()
 
   edit collected = taxes[find_or_add_tax(edit taxes, name, item_count)].shares
-  spec before = collected.sum()
+  spec before = collected
+  spec all = by_item(covered, shares, item_count)
+  proof by_item_has_values(covered, shares, item_count)
   for at, item in covered {
-    invariant collected.sum() == before + shares[..at].sum()
+    invariant collected.sum() == before.sum() + shares[..at].sum()
+    invariant every other, cents in collected {
+      cents == before[other] + if covered[..at].has(other) { all[other] } else { 0 }
+    }
 
     collected[item] += shares[at]
   }

@@ -134,3 +134,41 @@ proof fn shares_are_the_rules(
     by_item(covered, shares, prices.size),
   )
 }
+
+// Whether `after` is `before` with the shares added to the tax of this name, which may be new.
+spec fn has_collected(before: [Tax], after: [Tax], name: Text, shares: [Int]) -> Bool {
+  target = before.find_where(tax => tax.name == name) else before.size
+  after.size == max(before.size, target + 1)
+    and (every at, tax in before { at == target or after[at] == tax })
+    and after[target].name == name
+    and after[target].shares.size == shares.size
+    and every item, share in shares {
+      after[target].shares[item] == share + (before.get(target)?.shares.get(item) else 0)
+    }
+}
+
+proof fn taxes_follow_the_rule(
+  before: [Tax],
+  after: [Tax],
+  items: [Item],
+  rules: [Rule],
+  number: Int,
+  name: Text,
+) {
+  require 0 <= number < rules.size, is_tax_named(rules[number], name)
+  require are_the_taxes(before, items, rules, number)
+  require has_collected(
+    before,
+    after,
+    name,
+    rule_shares(prices_left(items, rules, number), rules[number]),
+  )
+  claim are_the_taxes(after, items, rules, number + 1)
+
+  names = tax_names(rules, number)
+  target = before.find_where(tax => tax.name == name) else before.size
+  prove every at, tax in before { names[at] == tax.name }
+  prove names.has(name) == (target < before.size)
+  prove every at, tax in after { (tax.name == name) == (at == target) }
+  prove after.map(tax => tax.name) == tax_names(rules, number + 1)
+}
