@@ -4,6 +4,39 @@
 import ./fair { Fraction, fair_shares, is_fair }
 import ./refunds { Action, Item, Rate, Rule, Scope, Tax }
 
+// Whether an order of just the first `done` rules has to be accepted.
+pub spec fn is_valid(items: [Item], rules: [Rule], done: Int) -> Bool {
+  opaque
+
+  (every number in 0..min(done, rules.size) {
+    not names_missing_item(rules[number], items.size) and not is_over_100_percent(rules[number])
+  }) and every number in 0..=done { order_total(items, rules, number) <= Int.max_value() }
+}
+
+pub spec fn names_missing_item(rule: Rule, item_count: Int) -> Bool {
+  rule.scope is :only(chosen) and any item in chosen { item < 0 or item >= item_count }
+}
+
+pub spec fn is_over_100_percent(rule: Rule) -> Bool {
+  rule.action is :percent_off(rate) and rate.parts > rate.per
+}
+
+// What the order costs after its first `done` rules.
+pub spec fn order_total(items: [Item], rules: [Rule], done: Int) -> Int {
+  opaque
+
+  prices_left(items, rules, done).sum() + taxes_charged(items, rules, done)
+}
+
+pub spec fn taxes_charged(items: [Item], rules: [Rule], done: Int) -> Int {
+  decreases done
+
+  if not (0 < done <= rules.size) { return 0 }
+  rule = rules[done - 1]
+  amount = rule_amount(prices_left(items, rules, done - 1), rule)
+  taxes_charged(items, rules, done - 1) + if rule.action is :tax(_, _) { amount } else { 0 }
+}
+
 // The prices that the first `done` rules leave.
 pub spec fn prices_left(items: [Item], rules: [Rule], done: Int) -> [Int] {
   decreases done

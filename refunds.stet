@@ -7,8 +7,9 @@ part proofs/refunds
 
 import ./fair { Fraction, is_fair, is_within_a_cent, outranks, remainder_of, whole_cents }
 import ./pricing {
-  amount_of, are_the_taxes, is_tax_named, tax_collected, tax_names, covered_prices, covers,
-  is_spread_fairly, prices_left, rate_of, rule_amount, rule_shares,
+  amount_of, is_valid, names_missing_item, is_over_100_percent, order_total, taxes_charged,
+  are_the_taxes, is_tax_named, tax_collected, tax_names, covered_prices, covers, is_spread_fairly,
+  prices_left, rate_of, rule_amount, rule_shares,
 }
 import ./ratio { Ratio }
 import ./record { record_of }
@@ -61,6 +62,22 @@ OrderError is Shown {
 
 // Applies the rules to the items, one after another.
 pub fn allocate(items: [Item], rules: [Rule]) -> Allocation fails OrderError {
+  // Every valid order is accepted, and a refusal names the first rule that's at fault.
+  claim succeeds == is_valid(items, rules, rules.size)
+  claim if fails :unknown_item(number) {
+    number < rules.size
+      and is_valid(items, rules, number)
+      and names_missing_item(rules[number], items.size)
+  }
+
+  claim if fails :over_100_percent(number) {
+    number < rules.size and is_valid(items, rules, number) and is_over_100_percent(rules[number])
+  }
+
+  claim if fails :too_large {
+    any done in 0..=rules.size { order_total(items, rules, done) > Int.max_value() }
+  }
+
   // The record has the order's items, with nothing returned and no price raised.
   claim if succeeds {
     result.record.lines.size == items.size and every at, line in result.record.lines {
@@ -96,7 +113,12 @@ pub fn allocate(items: [Item], rules: [Rule]) -> Allocation fails OrderError {
 
   // As long as the order's total fits in an Int, so does every other sum.
   var total = 0
-  for item in items { total = total.checked_add(item.price) else fail :too_large }
+  proof before_any_rule(items, rules)
+  for at, item in items {
+    invariant total == items[..at].sum(earlier => earlier.price)
+
+    total = total.checked_add(item.price) else fail :too_large
+  }
 
   var prices = items.map(item => item.price), taxes = List<Tax>()
   var rule_amounts = List<Cents>()
@@ -111,6 +133,11 @@ pub fn allocate(items: [Item], rules: [Rule]) -> Allocation fails OrderError {
     invariant rule_amounts.size == number and prices.size == items.size
     invariant prices.sum() == items.sum(item => item.price) - discount_total(rules, rule_amounts)
     invariant taxes.sum(tax => tax.shares.sum()) == tax_total(rules, rule_amounts)
+    invariant every at, price in prices { price <= items[at].price }
+    invariant is_valid(items, rules, number)
+    invariant total == order_total(items, rules, number) and total >= 0
+    invariant taxes.sum(tax => tax.shares.sum()) == taxes_charged(items, rules, number)
+    invariant taxes_charged(items, rules, number) >= 0
     invariant are_the_taxes(taxes, items, rules, number)
     invariant prices == prices_left(items, rules, number)
     invariant every done in 0..number {
@@ -118,12 +145,15 @@ pub fn allocate(items: [Item], rules: [Rule]) -> Allocation fails OrderError {
         and is_spread_fairly(prices_left(items, rules, done), rules[done])
     }
 
+    proof one_more_rule(items, rules, number)
     if not find_covered(rule.scope, items.size, edit covered) { fail :unknown_item(number) }
     size = covered.size
     for at, item in covered { base[at] = prices[item] }
     proof base_is_covered_prices(prices, rule.scope, covered, base[..size])
 
+    prove base[..size].sum() == covered_prices(prices, rule.scope).sum()
     (rate, amount) = terms_of(rule.action, base[..size].sum(), number)
+    prove amount == rule_amount(prices, rule)
     change = if rule.action is :tax(_, _) { amount } else { -amount }
     total = total.checked_add(change) else fail :too_large
     spread(base[..size], rate, amount, edit shares[..size], edit scratch[..2 * size])
@@ -146,6 +176,8 @@ pub fn allocate(items: [Item], rules: [Rule]) -> Allocation fails OrderError {
 // Lists the scope's items once each, in the order of the items, since that's what settles a tie.
 // Returns false if one of them isn't in the order.
 fn find_covered(scope: Scope, item_count: Size, edit covered: List<Int>) -> Bool {
+  claim result
+    == not (scope is :only(chosen) and any item in chosen { item < 0 or item >= item_count })
   claim if result { lists_scope(covered, scope, item_count) }
 
   covered.clear()
@@ -213,6 +245,17 @@ fn find_or_add_tax(edit taxes: List<Tax>, name: Str, item_count: Size) -> Size {
 // Returns the ratio that gives each item's exact share, and the rule's amount in whole cents, for
 // items that cost `base` together.
 fn terms_of(action: Action, base: Cents, number: Size) -> (Ratio, Cents) fails OrderError {
+  claim (fails :over_100_percent(_)) == (action is :percent_off(rate) and rate.parts > rate.per)
+  claim if fails :over_100_percent(named) { named == number }
+  claim if fails :too_large {
+    action is :tax(_, _) and amount_of(action, base) > Int.max_value()
+  }
+
+  claim never fails :unknown_item(_)
+  claim if succeeds and action is not :tax(_, _) {
+    result.1 <= base and result.0.numerator <= result.0.denominator
+  }
+
   claim if succeeds { is_within_a_cent(result.1, base, result.0.exact()) }
   claim if succeeds {
     result.0.exact() == rate_of(action, base) and result.1 == amount_of(action, base)

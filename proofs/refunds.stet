@@ -172,3 +172,49 @@ proof fn taxes_follow_the_rule(
   prove every at, tax in after { (tax.name == name) == (at == target) }
   prove after.map(tax => tax.name) == tax_names(rules, number + 1)
 }
+
+proof fn before_any_rule(items: [Item], rules: [Rule]) {
+  spec total = items.sum(item => item.price)
+
+  claim order_total(items, rules, 0) == total
+  claim is_valid(items, rules, 0) == (total <= Int.max_value())
+  claim if is_valid(items, rules, rules.size) { is_valid(items, rules, 0) }
+}
+
+proof fn one_more_rule(items: [Item], rules: [Rule], number: Int) {
+  require 0 <= number < rules.size, is_valid(items, rules, number)
+
+  spec rule = rules[number]
+  spec prices = prices_left(items, rules, number)
+  spec before = order_total(items, rules, number)
+  spec after = order_total(items, rules, number + 1)
+
+  claim before == prices.sum() + taxes_charged(items, rules, number)
+  claim after
+    == prices_left(items, rules, number + 1).sum() + taxes_charged(items, rules, number + 1)
+  claim if rule.action is :tax(_, _) { after == before + rule_amount(prices, rule) }
+  claim if rule.action is not :tax(_, _) and is_spread_fairly(prices, rule) {
+    after == before - rule_amount(prices, rule)
+  }
+
+  claim is_valid(items, rules, number + 1)
+    == (not names_missing_item(rule, items.size)
+      and not is_over_100_percent(rule)
+      and after <= Int.max_value())
+  claim if is_valid(items, rules, rules.size) { is_valid(items, rules, number + 1) }
+
+  if rule.action is not :tax(_, _) {
+    sum_of_differences(prices, rule_shares(prices, rule), prices_left(items, rules, number + 1))
+  }
+}
+
+proof fn sum_of_differences(before: [Int], taken: [Int], after: [Int]) {
+  require taken.size == before.size, after.size == before.size
+  require every at, left in after { left == before[at] - taken[at] }
+  claim after.sum() == before.sum() - taken.sum()
+
+  last = before.size - 1
+  if last >= 0 {
+    sum_of_differences(before[..last], taken[..last], after[..last])
+  }
+}
