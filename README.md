@@ -81,9 +81,6 @@ outside input first, as with `refunds.Cents.of(n)` and `refunds.Positive.of(n)`.
   tie goes to the earlier of those prices.
 - A saved record loads as the same record, and no bytes can make loading panic.
 
-**Checked on every call.** A price is checked not to be below zero as it's stored. A failed check
-would panic.
-
 **Only tested.** That a rule gets the right items in the right order, the right ratio and the right
 amount, that each tax goes under its own name, and that `allocate` accepts every valid order without
 a panic. The tests compare random orders with a plain version, in plain.tests. The refusal of

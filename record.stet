@@ -63,7 +63,8 @@ pub spec fn newly_due(amount: Int, line: Line, quantity: Int) -> Int {
 
 internal fn record_of(take lines: List<Line>, take taxes: List<Tax>) -> Record {
   require every tax in taxes { tax.shares.size == lines.size }
-  require lines.sum(line => line.price) + taxes.sum(tax => tax.shares.sum()) <= Int.max_value()
+  proved require lines.sum(line => line.price) + taxes.sum(tax => tax.shares.sum())
+    <= Int.max_value()
 
   Record { lines, taxes }
 }

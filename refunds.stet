@@ -111,6 +111,10 @@ pub fn allocate(items: [Item], rules: [Rule]) -> Allocation fails OrderError {
   // Each tax is kept under its own name.
   claim if succeeds { are_the_taxes(result.record.taxes, items, rules, rules.size) }
 
+  // This covers the test that a price isn't below zero, which is made wherever Cents are stored.
+  claim never panics
+  claim terminates
+
   // As long as the order's total fits in an Int, so does every other sum.
   var total = 0
   proof before_any_rule(items, rules)
@@ -136,6 +140,10 @@ pub fn allocate(items: [Item], rules: [Rule]) -> Allocation fails OrderError {
     invariant every at, price in prices { price <= items[at].price }
     invariant is_valid(items, rules, number)
     invariant total == order_total(items, rules, number) and total >= 0
+    invariant total == prices.sum() + taxes.sum(tax => tax.shares.sum())
+    invariant base.size == items.size
+      and shares.size == items.size
+      and scratch.size == 2 * items.size
     invariant taxes.sum(tax => tax.shares.sum()) == taxes_charged(items, rules, number)
     invariant taxes_charged(items, rules, number) >= 0
     invariant are_the_taxes(taxes, items, rules, number)
@@ -152,6 +160,7 @@ pub fn allocate(items: [Item], rules: [Rule]) -> Allocation fails OrderError {
     proof base_is_covered_prices(prices, rule.scope, covered, base[..size])
 
     prove base[..size].sum() == covered_prices(prices, rule.scope).sum()
+    prove base[..size].sum() <= prices.sum() <= total
     (rate, amount) = terms_of(rule.action, base[..size].sum(), number)
     prove amount == rule_amount(prices, rule)
     change = if rule.action is :tax(_, _) { amount } else { -amount }
@@ -162,6 +171,7 @@ pub fn allocate(items: [Item], rules: [Rule]) -> Allocation fails OrderError {
 
     if rule.action is :tax(name, _) {
       spec earlier = taxes
+      prove shares[..size].sum() == amount
       collect(edit taxes, name, items.size, covered, shares[..size])
       proof taxes_follow_the_rule(earlier, taxes, items, rules, number, name)
     } else {
@@ -170,6 +180,11 @@ pub fn allocate(items: [Item], rules: [Rule]) -> Allocation fails OrderError {
   }
 
   lines = List.filled_by(items.size, at => Line { price: prices[at], quantity: items[at].quantity })
+  prove lines.sum(line => line.price) == prices.sum()
+  prove lines.sum(line => line.price) + taxes.sum(tax => tax.shares.sum()) == total
+  prove every tax in taxes { tax.shares.sum() >= 0 }
+  prove taxes.sum(tax => tax.shares.sum()) <= total
+  prove every tax in taxes { tax.shares.sum() <= total }
   Allocation { record: record_of(lines, taxes), rule_amounts }
 }
 
@@ -178,7 +193,11 @@ pub fn allocate(items: [Item], rules: [Rule]) -> Allocation fails OrderError {
 fn find_covered(scope: Scope, item_count: Size, edit covered: List<Int>) -> Bool {
   claim result
     == not (scope is :only(chosen) and any item in chosen { item < 0 or item >= item_count })
-  claim if result { lists_scope(covered, scope, item_count) }
+  claim if result {
+    lists_scope(covered, scope, item_count) and covered.size <= item_count
+  }
+
+  claim never panics
 
   covered.clear()
   match scope {
@@ -191,12 +210,15 @@ fn find_covered(scope: Scope, item_count: Size, edit covered: List<Int>) -> Bool
     }
   }
 
+  proof positions_are_few(covered, item_count)
   true
 }
 
 fn take_off(edit prices: [Cents], covered: [Int], shares: [Cents]) {
   require shares.size == covered.size
   proved require are_positions(covered, prices.size)
+  proved require every at, item in covered { shares[at] <= prices[item] }
+  claim never panics
   claim prices.sum() == (old prices).sum() - shares.sum()
   claim every item, price in prices { price <= (old prices)[item] }
   claim every item, price in prices {
@@ -218,6 +240,8 @@ fn collect(edit taxes: List<Tax>, name: Str, item_count: Size, covered: [Int], s
   require shares.size == covered.size
   proved require are_positions(covered, item_count)
   proved require every tax in taxes { tax.shares.size == item_count }
+  proved require taxes.sum(tax => tax.shares.sum()) + shares.sum() <= Int.max_value()
+  claim never panics
   claim has_collected(old taxes, taxes, name, by_item(covered, shares, item_count))
   claim taxes.sum(tax => tax.shares.sum())
     == (old taxes).sum(tax => tax.shares.sum()) + shares.sum()
@@ -260,6 +284,8 @@ fn terms_of(action: Action, base: Cents, number: Size) -> (Ratio, Cents) fails O
   claim if succeeds {
     result.0.exact() == rate_of(action, base) and result.1 == amount_of(action, base)
   }
+
+  claim never panics
 
   match action {
     :amount_off(amount) => fixed_terms(min(amount, base), base)

@@ -15,6 +15,14 @@ spec fn are_positions(covered: [Int], item_count: Int) -> Bool {
   }
 }
 
+proof fn positions_are_few(covered: [Int], item_count: Int) {
+  require item_count >= 0, are_positions(covered, item_count)
+  claim covered.size <= item_count
+
+  last = covered.size - 1
+  if last >= 0 { positions_are_few(covered[..last], covered[last]) }
+}
+
 // A number for every item, which is its value if it's covered, and otherwise 0.
 spec fn by_item(covered: [Int], values: [Int], item_count: Int) -> [Int] {
   claim result.size == max(item_count, 0)
@@ -56,6 +64,7 @@ proof fn base_is_covered_prices(prices: [Int], scope: Scope, covered: [Int], bas
   require every at, item in covered { base[at] == prices[item] }
   claim by_item(covered, base, prices.size) == covered_prices(prices, scope)
   claim base.sum() == covered_prices(prices, scope).sum()
+  claim if every price in prices { price >= 0 } { base.sum() <= prices.sum() }
 
   by_item_has_values(covered, base, prices.size)
   by_item_keeps_sum(covered, base, prices.size)
