@@ -1,8 +1,42 @@
 // Laws about several calls. This file is only here for its proofs, and users can't import it.
 
+import ./pricing { prices_left, tax_collected }
 import ./record { Line, Record, Tax, due }
+import ./refunds { Item, Rule, allocate }
 
 pub data Request { item: Int, quantity: Int }
+
+// An item that no discount lists costs just what it did. This claim and the next don't use
+// pricing.stet's definitions, so they can't share a mistake in those.
+pub proof fn unlisted_item_keeps_its_price(items: [Item], rules: [Rule], item: Size) {
+  require item < items.size
+  require every rule in rules { rule.action is :tax(_, _) or leaves_out(rule, item) }
+  claim if allocate(items, rules) returns sale {
+    sale.record.lines[item].price == items[item].price
+  }
+
+  if allocate(items, rules) returns _ {
+    prove every done in 0..=rules.size {
+      prices_left(items, rules, done)[item] == items[item].price
+    }
+  }
+}
+
+// An item is never charged a tax unless a rule with that very name covers it.
+pub proof fn unlisted_item_is_not_taxed(items: [Item], rules: [Rule], item: Size, name: Text) {
+  require item < items.size
+  require every rule in rules {
+    if rule.action is :tax(other, _) and other == name { leaves_out(rule, item) }
+  }
+
+  claim if allocate(items, rules) returns sale {
+    every tax in sale.record.taxes { tax.name != name or tax.shares[item] == 0 }
+  }
+
+  if allocate(items, rules) returns _ {
+    prove every done in 0..=rules.size { tax_collected(items, rules, done, name, item) == 0 }
+  }
+}
 
 // Makes any series of refunds from a new record, skipping those that are refused. Returns the sum
 // of the prices that they paid back.
@@ -106,6 +140,10 @@ pub proof fn due_is_nearest(amount: Int, returned: Int, quantity: Int) {
 
 pub proof fn saved_record_loads(record: Record) {
   claim Record.from_bytes(record.to_bytes()) == record
+}
+
+spec fn leaves_out(rule: Rule, item: Int) -> Bool {
+  rule.scope is :only(chosen) and not chosen.has(item)
 }
 
 // Whether the requests are for each item's whole quantity, in any order and portions.
