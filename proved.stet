@@ -128,7 +128,6 @@ pub fn total_paid(record: Record) -> Int {
   claim never panics
 
   paid = record.paid()
-  proof sums_agree(record.taxes, paid.taxes)
   paid.total()
 }
 
@@ -226,11 +225,6 @@ proof fn fair_requests_are_granted(requests: [Request], item: Int, bought: Int) 
   if requests.size > 0 {
     fair_requests_are_granted(requests[..requests.size - 1], item, bought)
   }
-}
-
-proof fn sums_agree(taxes: [Tax], sums: [Int]) {
-  require sums.size == taxes.size, every at, tax in taxes { sums[at] == tax.shares.sum() }
-  claim sums.sum() == taxes.sum(tax => tax.shares.sum())
 }
 
 proof fn nothing_is_due_at_first(taxes: [Tax], lines: [Line]) {

@@ -226,7 +226,6 @@ fn take_off(edit prices: [Cents], covered: [Int], shares: [Cents]) {
   }
 
   spec all = by_item(covered, shares, prices.size)
-  proof by_item_has_values(covered, shares, prices.size)
   for at, item in covered {
     invariant every other, price in prices {
       price == (old prices)[other] - if covered[..at].has(other) { all[other] } else { 0 }
@@ -249,7 +248,6 @@ fn collect(edit taxes: List<Tax>, name: Str, item_count: Size, covered: [Int], s
   edit collected = taxes[find_or_add_tax(edit taxes, name, item_count)].shares
   spec before = collected
   spec all = by_item(covered, shares, item_count)
-  proof by_item_has_values(covered, shares, item_count)
   for at, item in covered {
     invariant collected.sum() == before.sum() + shares[..at].sum()
     invariant every other, cents in collected {

@@ -62,7 +62,6 @@ fn round_down(
   claim never panics
 
   var sum = 0
-  prove every price in prices { whole_cents(price, rate) >= 0 }
   for at, price in prices {
     invariant sum == shares[..at].sum()
     invariant sum == prices[..at].sum(earlier => whole_cents(earlier, rate))
@@ -98,7 +97,6 @@ fn nth_largest(remainders: [u64], n: Int, guess: u64) -> (u64, Int) {
 
   rising = remainders.sorted()
   found = rising[rising.size - n]
-  proof sorted_has_nth_largest(rising, n)
   (found, remainders.count(remainder => remainder > found))
 }
 

@@ -8,18 +8,11 @@ pub proof fn only_one_split_is_fair(prices: [Int], rate: Fraction, total: Int, s
   claim shares == fair_shares(prices, rate, total)
 
   won = range_list(0, prices.size).map(at => shares[at] > whole_cents(prices[at], rate))
-  prove every at, price in prices { shares[at] == whole_cents(price, rate) + Int(won[at]) } by {
-    is_rounded_either_way(shares[at], price, rate)
-  }
-
   winners_take_the_leftover(prices, rate, shares, won)
   leftover = total - prices.sum(price => whole_cents(price, rate))
-  prove every at in 0..prices.size { won[at] == (count_ahead(prices, rate, at) < leftover) } by {
-    winners_are_the_first(prices, rate, won, at)
-  }
 
-  fair = fair_shares(prices, rate, total)
-  prove every at in 0..prices.size { shares[at] == fair[at] }
+  // Only other winners are ahead of a winner, and all of them are ahead of a loser.
+  prove every at in 0..prices.size { won[at] == (count_ahead(prices, rate, at) < leftover) }
 }
 
 pub proof fn is_rounded_either_way(share: Int, price: Int, rate: Fraction) {
@@ -37,33 +30,5 @@ proof fn winners_take_the_leftover(prices: [Int], rate: Fraction, shares: [Int],
   if prices.size > 0 {
     last = prices.size - 1
     winners_take_the_leftover(prices[..last], rate, shares[..last], won[..last])
-  }
-}
-
-// Only other winners are ahead of a winner, and all of them are ahead of a loser.
-proof fn winners_are_the_first(prices: [Int], rate: Fraction, won: [Bool], at: Int) {
-  require won.size == prices.size, 0 <= at < prices.size
-  require every winner in 0..prices.size {
-    every loser in 0..prices.size {
-      if won[winner] and not won[loser] {
-        outranks(
-          remainder_of(prices[winner], rate),
-          winner,
-          remainder_of(prices[loser], rate),
-          loser,
-        )
-      }
-    }
-  }
-
-  claim won[at] == (count_ahead(prices, rate, at) < won.count(has_won => has_won))
-
-  positions = range_list(0, prices.size)
-  prove won.count(has_won => has_won) == positions.count(other => won[other])
-  if won[at] {
-    count_differs_at(positions, at, other => won[other], other => won[other] and other != at)
-    prove count_ahead(prices, rate, at) <= positions.count(other => won[other] and other != at)
-  } else {
-    prove count_ahead(prices, rate, at) >= positions.count(other => won[other])
   }
 }

@@ -49,13 +49,9 @@ proof fn by_item_keeps_sum(covered: [Int], values: [Int], item_count: Int) {
   if covered.size > 0 {
     last = covered.size - 1
     by_item_keeps_sum(covered[..last], values[..last], item_count)
-    by_item_has_values(covered[..last], values[..last], item_count)
     earlier = by_item(covered[..last], values[..last], item_count)
     prove earlier[covered[last]] == 0
     prove every item in 0..item_count { item == covered[last] or all[item] == earlier[item] }
-    prove all == earlier.with_item_at(covered[last], values[last])
-  } else {
-    prove every value in all { value == 0 }
   }
 }
 
@@ -66,11 +62,7 @@ proof fn base_is_covered_prices(prices: [Int], scope: Scope, covered: [Int], bas
   claim base.sum() == covered_prices(prices, scope).sum()
   claim if every price in prices { price >= 0 } { base.sum() <= prices.sum() }
 
-  by_item_has_values(covered, base, prices.size)
   by_item_keeps_sum(covered, base, prices.size)
-  prove every item in 0..prices.size {
-    by_item(covered, base, prices.size)[item] == covered_prices(prices, scope)[item]
-  }
 }
 
 // An item that isn't covered has no remainder, so it never has a right to a leftover cent.
@@ -91,10 +83,7 @@ proof fn by_item_stays_fair(
 
   claim is_fair(all_prices, rate, amount, all_shares)
 
-  by_item_has_values(covered, base, item_count)
-  by_item_has_values(covered, shares, item_count)
   by_item_keeps_sum(covered, shares, item_count)
-  prove every item in 0..item_count { is_within_a_cent(all_shares[item], all_prices[item], rate) }
   prove every winner in 0..item_count {
     every loser in 0..item_count {
       if all_shares[winner] > whole_cents(all_prices[winner], rate)
@@ -108,10 +97,7 @@ proof fn by_item_stays_fair(
       }
     }
   } by {
-    if covered.find(winner) is some(at) {
-      fair.is_rounded_either_way(shares[at], base[at], rate)
-      if covered.find(loser) is some(other) { prove (at < other) == (winner < loser) }
-    }
+    if covered.find(winner) is some(at) { fair.is_rounded_either_way(shares[at], base[at], rate) }
   }
 }
 
@@ -178,8 +164,6 @@ proof fn taxes_follow_the_rule(
   target = before.find_where(tax => tax.name == name) else before.size
   prove every at, tax in before { names[at] == tax.name }
   prove names.has(name) == (target < before.size)
-  prove every at, tax in after { (tax.name == name) == (at == target) }
-  prove after.map(tax => tax.name) == tax_names(rules, number + 1)
 }
 
 proof fn before_any_rule(items: [Item], rules: [Rule]) {
