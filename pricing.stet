@@ -1,5 +1,5 @@
 // What an order's rules mean, for the claims on `allocate`. These definitions are never compiled,
-// their numbers have no limit, and they call none of the package's code.
+// their numbers have no limit, and they call none of the code that they judge.
 
 import ./fair { Fraction, fair_shares, is_fair }
 import ./refunds { Action, Item, Rate, Rule, Scope, Tax }

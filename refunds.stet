@@ -7,9 +7,9 @@ part proofs/refunds
 
 import ./fair { Fraction, is_fair, is_within_a_cent, outranks, remainder_of, whole_cents }
 import ./pricing {
-  amount_of, is_valid, names_missing_item, is_over_100_percent, order_total, taxes_charged,
-  are_the_taxes, is_tax_named, tax_collected, tax_names, covered_prices, covers, is_spread_fairly,
-  prices_left, rate_of, rule_amount, rule_shares,
+  amount_of, are_the_taxes, covered_prices, covers, is_over_100_percent, is_spread_fairly,
+  is_tax_named, is_valid, names_missing_item, order_total, prices_left, rate_of, rule_amount,
+  rule_shares, tax_names, taxes_charged,
 }
 import ./ratio { Ratio }
 import ./record { record_of }
@@ -60,7 +60,7 @@ OrderError is Shown {
   }
 }
 
-// Applies the rules to the items, one after another.
+// Applies the rules to the items, one after another. pricing.stet defines the claims' terms.
 pub fn allocate(items: [Item], rules: [Rule]) -> Allocation fails OrderError {
   // Every valid order is accepted, and a refusal names the first rule that's at fault.
   claim succeeds == is_valid(items, rules, rules.size)
@@ -134,24 +134,10 @@ pub fn allocate(items: [Item], rules: [Rule]) -> Allocation fails OrderError {
   covered.reserve(items.size)
 
   for number, rule in rules {
-    invariant rule_amounts.size == number and prices.size == items.size
-    invariant prices.sum() == items.sum(item => item.price) - discount_total(rules, rule_amounts)
-    invariant taxes.sum(tax => tax.shares.sum()) == tax_total(rules, rule_amounts)
-    invariant every at, price in prices { price <= items[at].price }
-    invariant is_valid(items, rules, number)
-    invariant total == order_total(items, rules, number) and total >= 0
+    invariant adds_up(items, rules, prices, taxes, rule_amounts)
+    invariant follows_rules(items, rules, number, prices, taxes, rule_amounts)
+    invariant is_valid(items, rules, number) and total == order_total(items, rules, number)
     invariant total == prices.sum() + taxes.sum(tax => tax.shares.sum())
-    invariant base.size == items.size
-      and shares.size == items.size
-      and scratch.size == 2 * items.size
-    invariant taxes.sum(tax => tax.shares.sum()) == taxes_charged(items, rules, number)
-    invariant taxes_charged(items, rules, number) >= 0
-    invariant are_the_taxes(taxes, items, rules, number)
-    invariant prices == prices_left(items, rules, number)
-    invariant every done in 0..number {
-      rule_amounts[done] == rule_amount(prices_left(items, rules, done), rules[done])
-        and is_spread_fairly(prices_left(items, rules, done), rules[done])
-    }
 
     proof one_more_rule(items, rules, number)
     if not find_covered(rule.scope, items.size, edit covered) { fail :unknown_item(number) }
@@ -159,7 +145,6 @@ pub fn allocate(items: [Item], rules: [Rule]) -> Allocation fails OrderError {
     for at, item in covered { base[at] = prices[item] }
     proof base_is_covered_prices(prices, rule.scope, covered, base[..size])
 
-    prove base[..size].sum() == covered_prices(prices, rule.scope).sum()
     prove base[..size].sum() <= prices.sum() <= total
     (rate, amount) = terms_of(rule.action, base[..size].sum(), number)
     prove amount == rule_amount(prices, rule)
@@ -181,10 +166,6 @@ pub fn allocate(items: [Item], rules: [Rule]) -> Allocation fails OrderError {
 
   lines = List.filled_by(items.size, at => Line { price: prices[at], quantity: items[at].quantity })
   prove lines.sum(line => line.price) == prices.sum()
-  prove lines.sum(line => line.price) + taxes.sum(tax => tax.shares.sum()) == total
-  prove every tax in taxes { tax.shares.sum() >= 0 }
-  prove taxes.sum(tax => tax.shares.sum()) <= total
-  prove every tax in taxes { tax.shares.sum() <= total }
   Allocation { record: record_of(lines, taxes), rule_amounts }
 }
 
@@ -218,12 +199,13 @@ fn take_off(edit prices: [Cents], covered: [Int], shares: [Cents]) {
   require shares.size == covered.size
   proved require are_positions(covered, prices.size)
   proved require every at, item in covered { shares[at] <= prices[item] }
-  claim never panics
   claim prices.sum() == (old prices).sum() - shares.sum()
   claim every item, price in prices { price <= (old prices)[item] }
   claim every item, price in prices {
     price == (old prices)[item] - by_item(covered, shares, prices.size)[item]
   }
+
+  claim never panics
 
   spec all = by_item(covered, shares, prices.size)
   for at, item in covered {
@@ -240,10 +222,10 @@ fn collect(edit taxes: List<Tax>, name: Str, item_count: Size, covered: [Int], s
   proved require are_positions(covered, item_count)
   proved require every tax in taxes { tax.shares.size == item_count }
   proved require taxes.sum(tax => tax.shares.sum()) + shares.sum() <= Int.max_value()
-  claim never panics
   claim has_collected(old taxes, taxes, name, by_item(covered, shares, item_count))
   claim taxes.sum(tax => tax.shares.sum())
     == (old taxes).sum(tax => tax.shares.sum()) + shares.sum()
+  claim never panics
 
   edit collected = taxes[find_or_add_tax(edit taxes, name, item_count)].shares
   spec before = collected

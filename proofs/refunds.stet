@@ -3,6 +3,39 @@
 
 part of refunds
 
+// What `allocate` knows between rules. No price has gone up, and no cent is lost or made up.
+spec fn adds_up(
+  items: [Item],
+  rules: [Rule],
+  prices: [Cents],
+  taxes: [Tax],
+  amounts: [Cents],
+) -> Bool {
+  prices.size == items.size
+    and (every at, price in prices { price <= items[at].price })
+    and prices.sum() == items.sum(item => item.price) - discount_total(rules, amounts)
+    and taxes.sum(tax => tax.shares.sum()) == tax_total(rules, amounts)
+}
+
+// It also knows that the first `done` rules have done just what pricing.stet says.
+spec fn follows_rules(
+  items: [Item],
+  rules: [Rule],
+  done: Int,
+  prices: [Cents],
+  taxes: [Tax],
+  amounts: [Cents],
+) -> Bool {
+  amounts.size == done <= rules.size
+    and prices == prices_left(items, rules, done)
+    and are_the_taxes(taxes, items, rules, done)
+    and taxes.sum(tax => tax.shares.sum()) == taxes_charged(items, rules, done) >= 0
+    and every number, amount in amounts {
+      amount == rule_amount(prices_left(items, rules, number), rules[number])
+        and is_spread_fairly(prices_left(items, rules, number), rules[number])
+    }
+}
+
 // Whether `covered` has the scope's items, once each and in order.
 spec fn lists_scope(covered: [Int], scope: Scope, item_count: Int) -> Bool {
   are_positions(covered, item_count)
