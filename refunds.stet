@@ -188,6 +188,10 @@ fn find_covered(scope: Scope, item_count: Size, edit covered: List<Int>) -> Bool
       covered.extend(chosen)
       if not covered.is_sorted() { covered.sort() }
       covered.dedup()
+
+      // With these two steps, the claims take only a short search.
+      prove are_positions(covered, item_count)
+      prove every item in 0..item_count { covered.has(item) == chosen.has(item) }
     }
   }
 
@@ -280,6 +284,8 @@ fn fixed_terms(amount: Cents, base: Cents) -> (Ratio, Cents) {
 }
 
 fn rate_terms(rate: Rate, base: Cents) -> (Ratio, Cents) fails OrderError {
+  claim if rate.parts <= rate.per { succeeds and result.1 <= base }
+
   amount = base.mul_div(rate.parts, rate.per, rate.rounding) else fail :too_large
   (Ratio(rate.parts, rate.per), amount)
 }
