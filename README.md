@@ -68,23 +68,43 @@ A negative price or rate, or an item's quantity under 1, panics where the value 
 outside input first, as with `refunds.Cents.of(n)` and `refunds.Positive.of(n)`.
 
 ## What's proved
-- After any series of refunds that brings everything back, the customer has had exactly the price
-  and exactly each tax that the record says were paid. At no point have they had more.
+Of `allocate`, for any items and rules:
+- It accepts an order exactly when no rule names a missing item or takes off over 100%, and the total
+  fits in 2^63 - 1 cents at the start and after each rule. The reason for a refusal is true, and if
+  it names a rule, that's the first one at fault.
+- Each rule comes to the amount that the table above gives, at the prices that the earlier rules
+  left. All of that amount goes to the items that the rule covers, and none to any other.
+- Each item's share of a rule is less than a cent from its exact value. Leftover cents go to the
+  largest exact remainders, and a tie goes to the earlier item.
+- In the record, each price is the item's own less its shares of the discounts. None has gone up,
+  and none is below zero. There's one tax for each name, which has just the shares of that name's
+  rules.
+- It always finishes, and never panics.
+
+Of a record:
+- Ask a new record for each item's whole quantity, in any order and portions, and the refunds come
+  to exactly the price, each tax and the `total()` that were paid. No series of requests gets more.
 - A refund succeeds exactly when that much of the item remains. It's never negative and never
   panics, and one that's refused changes nothing.
+- The `total()` of a payment or a refund is its price plus all its taxes, and never overflows.
 - What has been refunded of an item's price, and of each of its taxes, is always within half a cent
   of the exact proportion.
-- If an order is accepted, its record's prices add up to the items' prices less the discounts'
-  amounts, its taxes add up to the tax rules' amounts, and no item's price has gone up.
-- Given a rule's ratio and prices, each share is less than a cent from its exact value, and no
-  discount's share is more than its price. Leftover cents go to the largest exact remainders, and a
-  tie goes to the earlier of those prices.
 - A saved record loads as the same record, and no bytes can make loading panic.
 
-**Only tested.** That a rule gets the right items in the right order, the right ratio and the right
-amount, that each tax goes under its own name, and that `allocate` accepts every valid order without
-a panic. The tests compare random orders with a plain version, in plain.tests. The refusal of
-damaged bytes is tested too.
+**Where the proofs stop.** The claims on `allocate` take their meaning from pricing.stet and
+fair.stet, so read those against your own rules. The proofs assume std's claims, and that memory
+doesn't run out. They follow one copy of a record, and can't stop a caller from refunding from an
+old one. Your program's `stet prove` repeats a few of them, which took about 10 s the first time.
+
+**Checked on every call.** The smallest remainder that wins a cent is found by a search that isn't
+proved. If its answer fails a check, a proved sort finds the right one, so a mistake there could only
+cost time. The ranges of the items, rates and amounts that you build are checked too, and `total()`
+panics on an `Amounts` of your own that overflows.
+
+**Only tested.** The errors' messages, which reason a refused refund gives, and which is given for
+an order that has several faults. So are the refusal of damaged bytes, that the saved form doesn't
+change, and that a million items are priced in good time. The tests also compare whole orders, and
+their refusals, with a plain version in plain.tests.
 
 ## Speed
 These are from bench/main.stet, on one core of a Xeon, with six rules of which three are taxes.
