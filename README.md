@@ -84,8 +84,8 @@ Of `allocate`, for any items and rules:
 Of a record:
 - Ask a new record for each item's whole quantity, in any order and portions, and the refunds come
   to exactly the price, each tax and the `total()` that were paid. No series of requests gets more.
-- A refund succeeds exactly when that much of the item remains. It's never negative and never
-  panics, and one that's refused changes nothing.
+- A refund succeeds exactly when that much of the item remains. It's never negative, always finishes
+  and never panics. One that's refused changes nothing, and its reason is true.
 - The `total()` of a payment or a refund is its price plus all its taxes, and never overflows.
 - What has been refunded of an item's price, and of each of its taxes, is always within half a cent
   of the exact proportion.
@@ -101,10 +101,10 @@ proved. If its answer fails a check, a proved sort finds the right one, so a mis
 cost time. The ranges of the items, rates and amounts that you build are checked too, and `total()`
 panics on an `Amounts` of your own that overflows.
 
-**Only tested.** The errors' messages, which reason a refused refund gives, and which is given for
-an order that has several faults. So are the refusal of damaged bytes, that the saved form doesn't
-change, and that a million items are priced in good time. The tests also compare whole orders, and
-their refusals, with a plain version in plain.tests.
+**Only tested.** The errors' messages, and which reason is given for an order that has several
+faults. So are the refusal of damaged bytes, that the saved form doesn't change, and that a million
+items are priced in good time. The tests also compare whole orders, and their refusals, with a plain
+version in plain.tests.
 
 ## Speed
 These are from bench/main.stet, on one core of a Xeon, with six rules of which three are taxes.

@@ -61,6 +61,16 @@ pub spec fn newly_due(amount: Int, line: Line, quantity: Int) -> Int {
   due(amount, line.returned + quantity, line.quantity) - due(amount, line.returned, line.quantity)
 }
 
+// Whether `reason` says what's wrong with a request. A missing item comes before a bad quantity.
+pub spec fn is_true_reason(reason: RefundError, lines: [Line], item: Int, quantity: Int) -> Bool {
+  has_item = 0 <= item < lines.size
+  match reason {
+    :no_such_item(named) => not has_item and named == item
+    :negative_quantity(named) => has_item and named == quantity < 0
+    :too_many(left) => has_item and left == lines[item].quantity - lines[item].returned < quantity
+  }
+}
+
 internal fn record_of(take lines: List<Line>, take taxes: List<Tax>) -> Record {
   require every tax in taxes { tax.shares.size == lines.size }
   proved require lines.sum(line => line.price) + taxes.sum(tax => tax.shares.sum())
@@ -89,7 +99,9 @@ pub fn Record.quote(self, item: Int, quantity: Int) -> Amounts fails RefundError
       }
   }
 
+  claim if fails reason { is_true_reason(reason, @lines, item, quantity) }
   claim never panics
+  claim terminates
 
   line = @lines.get(item) else fail :no_such_item(item)
   if quantity < 0 { fail :negative_quantity(quantity) }
@@ -107,6 +119,7 @@ pub fn Record.refund(edit self, item: Int, quantity: Int) -> Amounts fails Refun
 
   claim succeeds == (0 <= item < lines.size and 0 <= quantity <= lines[item].remaining())
   claim if succeeds { result == (old self).quote(item, quantity) }
+  claim if fails reason { is_true_reason(reason, lines, item, quantity) }
   claim @taxes == old @taxes
   claim @lines
     == if fails {
@@ -116,6 +129,7 @@ pub fn Record.refund(edit self, item: Int, quantity: Int) -> Amounts fails Refun
     }
 
   claim never panics
+  claim terminates
 
   amounts = @quote(item, quantity)
   @lines[item].returned += quantity
