@@ -70,8 +70,8 @@ outside input first, as with `refunds.Cents.of(n)` and `refunds.Positive.of(n)`.
 ## What's proved
 Of `allocate`, for any items and rules:
 - It accepts an order exactly when no rule names a missing item or takes off over 100%, and the total
-  fits in 2^63 - 1 cents at the start and after each rule. The reason for a refusal is true, and if
-  it names a rule, that's the first one at fault.
+  fits in 2^63 - 1 cents at the start and after each rule. The reason for a refusal is true, and is
+  the order's first fault.
 - Each rule comes to the amount that the table above gives, at the prices that the earlier rules
   left. All of that amount goes to the items that the rule covers, and none to any other.
 - Each item's share of a rule is less than a cent from its exact value. Leftover cents go to the
@@ -101,10 +101,9 @@ proved. If its answer fails a check, a proved sort finds the right one, so a mis
 cost time. The ranges of the items, rates and amounts that you build are checked too, and `total()`
 panics on an `Amounts` of your own that overflows.
 
-**Only tested.** The errors' messages, and which reason is given for an order that has several
-faults. So are the refusal of damaged bytes, that the saved form doesn't change, and that a million
-items are priced in good time. The tests also compare whole orders, and their refusals, with a plain
-version in plain.tests.
+**Only tested.** The errors' messages, the refusal of damaged bytes, that the saved form doesn't
+change, and that a million items are priced in good time. The tests also compare whole orders, and
+their refusals, with a plain version in plain.tests.
 
 ## Speed
 These are from bench/main.stet, on one core of a Xeon, with six rules of which three are taxes.

@@ -13,6 +13,13 @@ pub spec fn is_valid(items: [Item], rules: [Rule], done: Int) -> Bool {
   }) and every number in 0..=done { order_total(items, rules, number) <= Int.max_value() }
 }
 
+// Whether a rule's action is tried, because nothing before it is at fault and its items all exist.
+pub spec fn is_reached(items: [Item], rules: [Rule], number: Int) -> Bool {
+  0 <= number < rules.size
+    and is_valid(items, rules, number)
+    and not names_missing_item(rules[number], items.size)
+}
+
 pub spec fn names_missing_item(rule: Rule, item_count: Int) -> Bool {
   rule.scope is :only(chosen) and any item in chosen { item < 0 or item >= item_count }
 }

@@ -7,9 +7,9 @@ part proofs/refunds
 
 import ./fair { Fraction, is_fair, is_within_a_cent, outranks, remainder_of, whole_cents }
 import ./pricing {
-  amount_of, are_the_taxes, covered_prices, covers, is_over_100_percent, is_spread_fairly,
-  is_tax_named, is_valid, names_missing_item, order_total, prices_left, rate_of, rule_amount,
-  rule_shares, tax_names, taxes_charged,
+  amount_of, are_the_taxes, covered_prices, covers, is_over_100_percent, is_reached,
+  is_spread_fairly, is_tax_named, is_valid, names_missing_item, order_total, prices_left, rate_of,
+  rule_amount, rule_shares, tax_names, taxes_charged,
 }
 import ./ratio { Ratio }
 import ./record { record_of }
@@ -62,7 +62,8 @@ OrderError is Shown {
 
 // Applies the rules to the items, one after another. pricing.stet defines the claims' terms.
 pub fn allocate(items: [Item], rules: [Rule]) -> Allocation fails OrderError {
-  // Every valid order is accepted, and a refusal names the first rule that's at fault.
+  // Every valid order is accepted, and a refusal is for the first fault. The items' own total comes
+  // first, and then each rule in turn. Within a rule, a missing item comes before the rest.
   claim succeeds == is_valid(items, rules, rules.size)
   claim if fails :unknown_item(number) {
     number < rules.size
@@ -71,11 +72,15 @@ pub fn allocate(items: [Item], rules: [Rule]) -> Allocation fails OrderError {
   }
 
   claim if fails :over_100_percent(number) {
-    number < rules.size and is_valid(items, rules, number) and is_over_100_percent(rules[number])
+    is_reached(items, rules, number) and is_over_100_percent(rules[number])
   }
 
   claim if fails :too_large {
-    any done in 0..=rules.size { order_total(items, rules, done) > Int.max_value() }
+    order_total(items, rules, 0) > Int.max_value() or any number, rule in rules {
+      is_reached(items, rules, number)
+        and rule.action is :tax(_, _)
+        and order_total(items, rules, number + 1) > Int.max_value()
+    }
   }
 
   // The record has the order's items, with nothing returned and no price raised.
