@@ -89,7 +89,8 @@ Of a record:
 - The `total()` of a payment or a refund is its price plus all its taxes, and never overflows.
 - What has been refunded of an item's price, and of each of its taxes, is always within half a cent
   of the exact proportion.
-- A saved record loads as the same record, and no bytes can make loading panic.
+- A saved record loads as the same record. `from_bytes` refuses any bytes whose checksum doesn't
+  match, and never panics.
 
 **Where the proofs stop.** The claims on `allocate` take their meaning from pricing.stet and
 fair.stet, so read those against your own rules. The proofs assume std's claims, and that memory
@@ -101,9 +102,9 @@ proved. If its answer fails a check, a proved sort finds the right one, so a mis
 cost time. The ranges of the items, rates and amounts that you build are checked too, and `total()`
 panics on an `Amounts` of your own that overflows.
 
-**Only tested.** The errors' messages, the refusal of damaged bytes, that the saved form doesn't
-change, and that a million items are priced in good time. The tests also compare whole orders, and
-their refusals, with a plain version in plain.tests.
+**Only tested.** The errors' messages, the defaults (such as rounding half up), that the checksum
+notices damage, that the saved form doesn't change, and that a million items are priced in good
+time. The tests also compare whole orders, and their refusals, with a plain version in plain.tests.
 
 ## Speed
 These are from bench/main.stet, on one core of a Xeon, with six rules of which three are taxes.

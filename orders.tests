@@ -2,7 +2,7 @@
 
 import random { Rng }
 import ./plain
-import ./refunds { Action, Item, Rate, Record, Rule, Scope, allocate }
+import ./refunds { Action, Damaged, Item, Rate, Record, Rule, Scope, allocate }
 
 const tax_names: List<Text> = ["state", "State", "state_liquor", "upstate", ""]
 
@@ -95,6 +95,25 @@ test "refunding everything, in any order or portions, returns what the receipt s
 
   expect price_owed == 0 and taxes_owed.all((_, cents) => cents == 0)
   for item in 0..items.size { expect sale.refund(item, 1) fails :too_many(0) }
+}
+
+// A CRC-32C catches every change that's within four neighboring bytes.
+test "any order's record is refused if it's damaged or cut short" (seed: u64) {
+  var rng = random.new(seed)
+  (items, rules) = random_order(edit rng)
+  var sale = allocate(items, rules).record
+  for at, item in items { _ = sale.refund(at, rng.below(item.quantity + 1)) }
+
+  saved = sale.to_bytes()
+  for at in 0..saved.size {
+    var damaged = copy saved
+    for near in at..min(at + 1 + rng.below(4), saved.size) {
+      damaged[near] ^= u8(1 + rng.below(255))
+    }
+
+    expect Record.from_bytes(damaged) fails Damaged {}
+    expect Record.from_bytes(saved[..at]) fails Damaged {}
+  }
 }
 
 // These are any values of the types, so many of the orders are refused.

@@ -162,6 +162,11 @@ pub fn Record.to_bytes(self) -> List<u8> {
 }
 
 pub fn Record.from_bytes(saved: [u8]) -> Record fails Damaged {
+  // No record loads without its checksum, however large it is.
+  claim if succeeds {
+    saved.size >= 4 and saved.le32(saved.size - 4) == crc.crc32c(0, saved[..saved.size - 4])
+  }
+
   claim never panics
 
   if saved.size < 4 { fail Damaged {} }
