@@ -40,6 +40,10 @@ fn main() {
 The record remembers what has come back, and an old copy of it doesn't. So load it, refund and store
 it in one transaction, or two tills could refund the same item. demo/main.stet is a longer example.
 
+Keep the bytes where customers can't change them, and not on a receipt. The checksum catches
+accidents, but anyone can edit a record and work out a new one. Only `to_bytes` adds it: a `Record`
+that you save by `bytes.encode`, or inside a type of your own, has none.
+
 ## Rules
 Rules apply in order, each to the whole-cent prices that the ones before it left. A rule covers
 every item, or `:only` those at some positions, with all of each one's quantity.
@@ -53,6 +57,8 @@ every item, or `:only` those at some positions, with all of each one's quantity.
 
 A rate's amount is rounded once for the rule, half up unless its `rounding` says otherwise. Each
 item then gets its exact share rounded down, and the leftover cents go to the largest remainders.
+Rules with one name are still rounded apart, so list all of a rate's items in one rule. A 5% tax on
+ten $1.10 items is 55¢ as one rule, and 60¢ as ten.
 
 ## Calls
 | Call | What it returns |
@@ -64,8 +70,8 @@ item then gets its exact share rounded down, and the leftover cents go to the la
 | `record.lines`, `record.taxes` | Each item's final price and `remaining()` quantity, and each tax's name and shares. |
 | `record.to_bytes()`, `Record.from_bytes(saved)` | The record as bytes with a checksum, and back. Loading fails if they're damaged. |
 
-A negative price or rate, or an item's quantity under 1, panics where the value is built. Test
-outside input first, as with `refunds.Cents.of(n)` and `refunds.Positive.of(n)`.
+A negative amount or rate, or an item's `quantity` or a rate's `per` under 1, panics where the value
+is built. Test outside input first, as with `refunds.Cents.of(n)` and `refunds.Positive.of(n)`.
 
 ## What's proved
 Of `allocate`, for any items and rules:
@@ -116,5 +122,6 @@ Build it with `stet build bench/main.stet -o tmp/bench`.
 | 100 | 5.1 µs | 41 ns | 1.1 µs | 2.2 µs | 819 bytes |
 | 1,000,000 | 112 ms | 42 ns | 15 ms | 33 ms | 7.8 MB |
 
-A rule takes time in proportion to the items that it covers. A record holds a number for every item
-under every tax name, so it grows with the product of the two.
+A rule takes time in proportion to the items that it covers, as long as the order has few tax names.
+A record holds a number for every item under every name, so 10,000 items that each have their own
+take 212 MB. A tax rule also searches the names before it, so 100,000 names take 5 s.
