@@ -4,22 +4,43 @@ import bytes { Bytes }
 import crc
 import ./ratio { Cents, Positive }
 
-// One item. `price` is for its whole quantity, after discounts and before taxes.
+// One item. `price` is for its whole quantity, after discounts and before added taxes.
 pub data Line { price: Cents, quantity: Positive, returned: Int = 0 }
   where 0 <= returned <= quantity
 
-// One tax, and how much of it was collected on each item.
+// One added tax, and how much of it was collected on each item.
 pub data Tax { name: Text, shares: List<Cents> }
+
+// One included tax, and how much of each item's price it is. `covers` says which items it's charged
+// on, since a share of 0 doesn't tell an item at 0% from one that's left out.
+pub data IncludedTax { name: Text, shares: List<Cents>, covers: List<Bool> }
 
 // Money that was paid or refunded. `taxes` has an amount for each of the record's taxes, in order.
 pub data Amounts { price: Cents, taxes: List<Cents> }
 
-pub type Record { pub readonly lines: List<Line>, pub readonly taxes: List<Tax> }
+pub type Record {
+  pub readonly lines: List<Line>,
+  pub readonly taxes: List<Tax>,
+  pub readonly included: List<IncludedTax> = [],
+}
   claim every tax in @taxes { tax.shares.size == @lines.size }
   claim @lines.sum(line => line.price) + @taxes.sum(tax => tax.shares.sum()) <= Int.max_value()
+  // allow(slow-guard): the sizes are tested first, so the loops read each saved share only twice.
+  claim are_within_prices(@included, @lines)
 
 pub Record is Equal
 pub Record is Bytes
+
+// How a record with no included tax is saved. Releases from before included tax can load it, which
+// they couldn't if it had a third field, even an empty one.
+type ShortRecord { lines: List<Line>, taxes: List<Tax> }
+  claim every tax in @taxes { tax.shares.size == @lines.size }
+  claim @lines.sum(line => line.price) + @taxes.sum(tax => tax.shares.sum()) <= Int.max_value()
+
+ShortRecord is Bytes
+
+// In Stet's binary format, this starts a record that has two fields.
+const short_record_start: u8 = 0x82
 
 pub type RefundError = no_such_item(Int) | negative_quantity(Int) | too_many(Int)
 
@@ -51,6 +72,19 @@ pub fn Amounts.total(self) -> Cents {
   @price + @taxes.sum()
 }
 
+// Whether each tax is only on items that it covers, and no item includes more tax than its price.
+pub spec fn are_within_prices(included: [IncludedTax], lines: [Line]) -> Bool {
+  (every tax in included {
+    tax.shares.size == lines.size and tax.covers.size == lines.size
+  })
+    and (every tax in included {
+      every item, share in tax.shares { share == 0 or tax.covers.get(item) == true }
+    })
+    and every item, line in lines { included.sum(tax => share_of(tax, item)) <= line.price }
+}
+
+pub spec fn share_of(tax: IncludedTax, item: Int) -> Int { tax.shares.get(item) else 0 }
+
 // How much of an amount is due once `returned` of `quantity` has come back, to the nearest cent.
 pub spec fn due(amount: Int, returned: Int, quantity: Int) -> Int {
   if quantity <= 0 { 0 } else { (2 * amount * returned + quantity) / (2 * quantity) }
@@ -71,12 +105,17 @@ pub spec fn is_true_reason(reason: RefundError, lines: [Line], item: Int, quanti
   }
 }
 
-internal fn record_of(take lines: List<Line>, take taxes: List<Tax>) -> Record {
+internal fn record_of(
+  take lines: List<Line>,
+  take taxes: List<Tax>,
+  take included: List<IncludedTax> = [],
+) -> Record {
   require every tax in taxes { tax.shares.size == lines.size }
   proved require lines.sum(line => line.price) + taxes.sum(tax => tax.shares.sum())
     <= Int.max_value()
+  proved require are_within_prices(included, lines)
 
-  Record { lines, taxes }
+  Record { lines, taxes, included }
 }
 
 // Returns what the customer paid for the order. Refunds don't change it.
@@ -156,7 +195,12 @@ fn running_total(amount: Cents, returned: Int, quantity: Positive) -> Cents {
 // Returns the record in Stet's binary format, followed by a CRC-32C, lowest byte first. Without the
 // checksum, a flipped bit would usually still load, and refund the wrong amount.
 pub fn Record.to_bytes(self) -> List<u8> {
-  var saved = bytes.encode(self)
+  var saved = if @included.is_empty() {
+    bytes.encode(ShortRecord { lines: @lines, taxes: @taxes })
+  } else {
+    bytes.encode(self)
+  }
+
   saved.put_le32(crc.crc32c(0, saved))
   saved
 }
@@ -172,5 +216,13 @@ pub fn Record.from_bytes(saved: [u8]) -> Record fails Damaged {
   if saved.size < 4 { fail Damaged {} }
   body = saved[..saved.size - 4]
   if saved.le32(body.size) != crc.crc32c(0, body) { fail Damaged {} }
+
+  // Record's own reader takes both forms, but a value is only proved to load as the type that saved
+  // it.
+  if body.first() == short_record_start {
+    ShortRecord { lines, taxes } = bytes.try_decode<ShortRecord>(body) else fail Damaged {}
+    return Record { lines, taxes }
+  }
+
   bytes.try_decode<Record>(body) else fail Damaged {}
 }

@@ -9,6 +9,22 @@ fn lunch() -> Record {
   )
 }
 
+// Two colas with 20% in their price, bread at 0%, and a stamp that neither tax covers.
+fn shopping() -> Record {
+  record_of(
+    [
+      Line { price: 198, quantity: 2 },
+      Line { price: 300, quantity: 1 },
+      Line { price: 85, quantity: 1 },
+    ],
+    [],
+    [
+      IncludedTax { name: "VAT", shares: [33, 0, 0], covers: [true, false, false] },
+      IncludedTax { name: "zero", shares: [0, 0, 0], covers: [false, true, false] },
+    ],
+  )
+}
+
 test "an item's refund is its price and its share of each tax" {
   var record = lunch()
   refund = record.refund(0, 1)
@@ -101,8 +117,20 @@ test "the saved form doesn't change" {
   expect codec.from_hex(saved) is some(found) and Record.from_bytes(found) == lunch()
 }
 
-test "a record that's cut short, extended or changed in any bit is refused" {
+test "the saved form with included taxes doesn't change" {
+  saved = "830e4d62acd8c760a203df30e9b937c9435641544321000043010000447a65726f4300000043000100"
+    + "a3036e4e78a5aac418c60002192c01000118550001cc440a8b"
+  expect codec.hex(shopping().to_bytes()) == saved
+  expect codec.from_hex(saved) is some(found) and Record.from_bytes(found) == shopping()
+}
+
+test "a record that a caller encoded before included tax still decodes" {
   saved = lunch().to_bytes()
+  expect bytes.try_decode<Record>(saved[..saved.size - 4]) == lunch()
+}
+
+test "a record that's cut short, extended or changed in any bit is refused" {
+  saved = each(lunch(), shopping()).to_bytes()
   for size in 0..saved.size { expect Record.from_bytes(saved[..size]) fails Damaged {} }
   expect Record.from_bytes(saved + [0]) fails Damaged {}
   for bit in 0..8 * saved.size {
@@ -135,6 +163,39 @@ test "an impossible record is refused even with a good checksum" {
     forged(LooseLine {}, []),
     forged(LooseLine {}, [1, 1]),
     forged(LooseLine {}, [most - 4]),
+  )
+
+  expect Record.from_bytes(saved) fails Damaged {}
+}
+
+data LooseIncluded { name: Text = "VAT", shares: List<Int>, covers: List<Bool> = [true] }
+
+data LongLooseRecord is Bytes {
+  lines: List<LooseLine>,
+  taxes: List<LooseTax>,
+  included: List<LooseIncluded>,
+}
+
+// The one item costs 5.
+fn forged_with(included: [LooseIncluded]) -> List<u8> {
+  body = bytes.encode(LongLooseRecord { lines: [LooseLine {}], taxes: [], included })
+  body + crc.crc32c(0, body).le_bytes()
+}
+
+test "impossible included taxes are refused even with a good checksum" {
+  three = LooseIncluded { shares: [3] }
+  largest = LooseIncluded { shares: [Int.max_value()] }
+  expect Record.from_bytes(forged_with([three, LooseIncluded { shares: [2] }])).included.size == 2
+
+  saved = each(
+    forged_with([three, three]),
+    forged_with([largest, largest, three]),
+    forged_with([LooseIncluded { shares: [-1] }]),
+    forged_with([LooseIncluded { shares: [] }]),
+    forged_with([LooseIncluded { shares: [1, 1] }]),
+    forged_with([LooseIncluded { shares: [1], covers: [] }]),
+    forged_with([LooseIncluded { shares: [1], covers: [true, true] }]),
+    forged_with([LooseIncluded { shares: [1], covers: [false] }]),
   )
 
   expect Record.from_bytes(saved) fails Damaged {}

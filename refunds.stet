@@ -21,6 +21,7 @@ pub type Positive = ratio.Positive
 pub type Record = record.Record
 pub type Line = record.Line
 pub type Tax = record.Tax
+pub type IncludedTax = record.IncludedTax
 pub type Amounts = record.Amounts
 pub type RefundError = record.RefundError
 pub type Damaged = record.Damaged
