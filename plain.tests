@@ -93,3 +93,14 @@ pub fn nearest(amount: Int, numerator: Int, denominator: Int) -> Int {
   product = i128(amount) * numerator
   Int(product / denominator) + Int(2 * (product % denominator) >= denominator)
 }
+
+// Returns how much of each of an item's included taxes has come back with `refunded` of its price.
+pub fn included_back(shares: [Int], price: Int, refunded: Int) -> List<Int> {
+  var back = List<Int>()
+  for at, share in shares {
+    left = price - shares[..at].sum()
+    back.push(if left == 0 { 0 } else { nearest(share, refunded - back.sum(), left) })
+  }
+
+  back
+}

@@ -15,8 +15,11 @@ pub data Tax { name: Text, shares: List<Cents> }
 // on, since a share of 0 doesn't tell an item at 0% from one that's left out.
 pub data IncludedTax { name: Text, shares: List<Cents>, covers: List<Bool> }
 
-// Money that was paid or refunded. `taxes` has an amount for each of the record's taxes, in order.
-pub data Amounts { price: Cents, taxes: List<Cents> }
+// Money that was paid or refunded. `taxes` and `included` follow the record's lists of those names.
+pub data Amounts { price: Cents, taxes: List<Cents>, included: List<IncludedAmount> = [] }
+
+// How much of a price is one included tax, and the net of the items that it's charged on.
+pub data IncludedAmount { amount: Cents, net: Cents }
 
 pub type Record {
   pub readonly lines: List<Line>,
@@ -72,6 +75,13 @@ pub fn Amounts.total(self) -> Cents {
   @price + @taxes.sum()
 }
 
+// Returns the price less its included taxes.
+pub fn Amounts.net(self) -> Cents {
+  claim result + @included.sum(tax => tax.amount) == @price
+
+  @price - @included.sum(tax => tax.amount)
+}
+
 // Whether each tax is only on items that it covers, and no item includes more tax than its price.
 pub spec fn are_within_prices(included: [IncludedTax], lines: [Line]) -> Bool {
   (every tax in included {
@@ -124,7 +134,31 @@ pub fn Record.paid(self) -> Amounts {
   claim every at, tax in @taxes { result.taxes[at] == tax.shares.sum() }
   claim never panics
 
-  Amounts { price: @lines.sum(line => line.price), taxes: @taxes.map(tax => tax.shares.sum()) }
+  Amounts {
+    price: @lines.sum(line => line.price),
+    taxes: @taxes.map(tax => tax.shares.sum()),
+    included: included_paid(@included, @lines),
+  }
+}
+
+fn included_paid(included: [IncludedTax], lines: [Line]) -> List<IncludedAmount> {
+  if included.is_empty() { return [] }
+
+  nets =
+    List.filled_by(lines.size, item => lines[item].price - included.sum(tax => tax.shares[item]))
+  included.map(tax => IncludedAmount {
+    amount: tax.shares.sum(),
+    net: covered_sum(nets, tax.covers),
+  })
+}
+
+fn covered_sum(nets: [Int], covers: [Bool]) -> Int {
+  var sum = 0
+  for item, net in nets {
+    if covers[item] { sum += net }
+  }
+
+  sum
 }
 
 // Returns what `refund` would pay, and changes nothing.
@@ -149,6 +183,7 @@ pub fn Record.quote(self, item: Int, quantity: Int) -> Amounts fails RefundError
   Amounts {
     price: portion(line.price, line, quantity),
     taxes: @taxes.map(tax => portion(tax.shares[item], line, quantity)),
+    included: included_portions(@included, item, line, quantity),
   }
 }
 
@@ -159,7 +194,7 @@ pub fn Record.refund(edit self, item: Int, quantity: Int) -> Amounts fails Refun
   claim succeeds == (0 <= item < lines.size and 0 <= quantity <= lines[item].remaining())
   claim if succeeds { result == (old self).quote(item, quantity) }
   claim if fails reason { is_true_reason(reason, lines, item, quantity) }
-  claim @taxes == old @taxes
+  claim @taxes == old @taxes and @included == old @included
   claim @lines
     == if fails {
       lines
@@ -183,6 +218,39 @@ fn portion(amount: Cents, line: Line, quantity: Int) -> Cents {
 
   after = running_total(amount, line.returned + quantity, line.quantity)
   after - running_total(amount, line.returned, line.quantity)
+}
+
+// Returns the included taxes that are due for the next `quantity` of a line. They follow the money
+// and not the quantity, or a portion that pays nothing could still return a cent of tax. Each takes
+// its part of what the earlier ones leave, so together they never come to more than is paid.
+fn included_portions(
+  included: [IncludedTax],
+  item: Size,
+  line: Line,
+  quantity: Int,
+) -> List<IncludedAmount> {
+  if included.is_empty() { return [] }
+
+  // What the taxes so far leave of the price, and of what's been refunded before and after this.
+  var price = line.price
+  var before = running_total(price, line.returned, line.quantity)
+  var after = running_total(price, line.returned + quantity, line.quantity)
+
+  var amounts = List<Cents>()
+  for tax in included {
+    share = tax.shares[item]
+    tax_before = if price == 0 { 0 } else { running_total(share, before, price) }
+    tax_after = if price == 0 { 0 } else { running_total(share, after, price) }
+    amounts.push(tax_after - tax_before)
+    price -= share
+    before -= tax_before
+    after -= tax_after
+  }
+
+  List.filled_by(included.size, at => IncludedAmount {
+    amount: amounts[at],
+    net: if included[at].covers[item] { after - before } else { 0 },
+  })
 }
 
 fn running_total(amount: Cents, returned: Int, quantity: Positive) -> Cents {

@@ -1,4 +1,5 @@
 import codec
+import random
 import ./plain
 
 // A drink, and 1,000 g of salad.
@@ -100,6 +101,63 @@ test "portions match the plain version" (price: u32, tax: u16, portions: List<u3
   expect price_back == price and tax_back == tax
 }
 
+fn on(amount: Cents, net: Cents) -> IncludedAmount { IncludedAmount { amount, net } }
+
+test "an included tax is charged on the net of just the items that it covers" {
+  var record = shopping()
+  expect record.paid() == Amounts { price: 583, taxes: [], included: [on(33, 165), on(0, 300)] }
+  expect record.paid().net() == 550 and record.paid().total() == 583
+  expect record.refund(0, 1).included == [on(17, 82), on(0, 0)]
+  expect record.refund(1, 1).included == [on(0, 0), on(0, 300)]
+
+  stamp = record.refund(2, 1)
+  expect stamp.included == [on(0, 0), on(0, 0)] and stamp.net() == 85
+}
+
+// Returns an item in these portions, and compares each refund with the plain version.
+fn expect_plain_included(price: Cents, shares: [Int], portions: [Int]) {
+  included = shares.map(share => IncludedTax { name: "VAT", shares: [share], covers: [true] })
+  var record = record_of([Line { price, quantity: portions.sum() }], [], included)
+  var refunded = 0, back = shares.map(_ => 0)
+  for quantity in portions {
+    quoted = record.quote(0, quantity)
+    refund = record.refund(0, quantity)
+    expect refund == quoted
+
+    refunded += refund.price
+    for at, tax in refund.included { back[at] += tax.amount }
+    expect back == plain.included_back(shares, price, refunded)
+    expect refund.included.all(tax => tax.net == refund.net())
+  }
+
+  expect refunded == price and back == shares
+}
+
+// These include taxes that take all of a price, and leave the next one nothing.
+test "every small price gives back three included taxes as the plain version does" {
+  for price in 0..=7 {
+    for first in 0..=price {
+      for second in 0..=price - first {
+        for third in 0..=price - first - second {
+          for quantity in 1..=9 {
+            expect_plain_included(price, [first, second, third], List.filled(quantity, 1))
+          }
+        }
+      }
+    }
+  }
+}
+
+test "included taxes of any size come back as in the plain version" (
+  seed: u64,
+  portions: List<u32>,
+) {
+  var rng = random.new(seed), shares = List<Int>()
+  price = Int.max_value() >> rng.below(63)
+  for _ in 0..rng.below(5) { shares.push(rng.below(price - shares.sum())) }
+  expect_plain_included(price, shares, portions.map(grams => Int(grams)) + [1])
+}
+
 test "a saved record remembers what has come back" {
   var record = lunch()
   _ = record.refund(1, 333)
@@ -199,4 +257,18 @@ test "impossible included taxes are refused even with a good checksum" {
   )
 
   expect Record.from_bytes(saved) fails Damaged {}
+}
+
+test "a record that was saved before included tax loads, and refunds as it did" {
+  saved = "820e4dd8c7a202df30e9b945737461746543240e2344736f646143000700"
+    + "a3036e4e78a5aac4194102000118de0002193802186419b5014e25312f"
+  var record = Record.from_bytes(codec.from_hex(saved) else panic("it isn't hex"))
+  expect record.lines.map(line => (line.price, line.remaining()))
+    == [(577, 1), (222, 2), (568, 337)]
+  expect record.taxes.map(tax => tax.name) == ["state", "soda"] and record.included.is_empty()
+  expect codec.hex(record.to_bytes()) == saved
+
+  refund = record.refund(0, 1)
+  expect refund == Amounts { price: 577, taxes: [36, 0], included: [] }
+  expect refund.total() == 613 and refund.net() == 577
 }

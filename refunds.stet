@@ -23,6 +23,7 @@ pub type Line = record.Line
 pub type Tax = record.Tax
 pub type IncludedTax = record.IncludedTax
 pub type Amounts = record.Amounts
+pub type IncludedAmount = record.IncludedAmount
 pub type RefundError = record.RefundError
 pub type Damaged = record.Damaged
 
