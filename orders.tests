@@ -53,6 +53,13 @@ fn expect_plain_outcome(items: [Item], rules: [Rule]) -> Bool {
     expect expected.taxes.get(tax.name) == tax.shares.map(share => Int(share))
   }
 
+  expect allocation.record.included.map(tax => tax.name) == expected.included.keys()
+  for tax in allocation.record.included {
+    shares = expected.included.get(tax.name) else panic("the names are the same")
+    expect tax.shares.map(share => Int(share)) == shares.map(share => share else 0)
+    expect tax.covers == shares.map(share => share is not none)
+  }
+
   expect allocation.record.paid().total()
     == expected.prices.sum() + expected.taxes.values().sum(shares => shares.sum())
   true

@@ -1,10 +1,15 @@
-// A slow and obvious version of the package, written from SPEC.md, for the tests to compare with.
-// It calls none of the package's code.
+// A slow and obvious version of the package, written from the owner's words, for the tests to
+// compare with. It calls none of the package's code.
 
-import ./refunds { Item, OrderError, Rate, Rule }
+import ./refunds { IncludedRates, Item, OrderError, Rate, Rule, Scope }
 
-// `taxes` has each tax's share for each item.
-pub data Priced { prices: List<Int>, taxes: Map<Text, List<Int>>, rule_amounts: List<Int> }
+// `taxes` has each tax's share for each item. So has `included`, with none where it isn't charged.
+pub data Priced {
+  prices: List<Int>,
+  taxes: Map<Text, List<Int>>,
+  included: Map<Text, List<Int?>> = Map(),
+  rule_amounts: List<Int>,
+}
 
 pub fn allocate(items: [Item], rules: [Rule]) -> Priced fails OrderError {
   var order = Priced { prices: items.map(item => Int(item.price)), taxes: Map(), rule_amounts: [] }
@@ -19,17 +24,27 @@ pub fn allocate(items: [Item], rules: [Rule]) -> Priced fails OrderError {
       fail :over_100_percent(number)
     }
 
-    // An item that the rule doesn't cover counts as free.
-    weights = List.filled_by(items.size, at => match rule.scope {
-      :only(chosen) if not chosen.has(at) => 0
-      else => order.prices[at]
-    })
+    if rule.action is :included_tax(tax) {
+      if tax.rates.is_empty() { fail :no_rates(number) }
+      if divisor(tax, 0) > Int.max_value() { fail :rates_too_large(number) }
+      for earlier in rules[..number] {
+        for at in 0..items.size {
+          if earlier.action is :included_tax(_)
+              and covers(earlier.scope, at)
+              and covers(rule.scope, at) {
+            fail :already_included(number)
+          }
+        }
+      }
+    }
 
+    weights = weights_of(order.prices, rule.scope)
     base = weights.sum()
     shares = match rule.action {
       :amount_off(amount) => split(weights, if amount > base { base } else { amount })
       :bundle_price(price) => split(weights, if price > base { 0 } else { base - price })
       :percent_off(rate) | :tax(_, rate) => spread(weights, rate.parts, rate.per, rated(base, rate))
+      :included_tax(_) => split(weights, 0)
     }
 
     order.rule_amounts.push(shares.sum())
@@ -43,7 +58,41 @@ pub fn allocate(items: [Item], rules: [Rule]) -> Priced fails OrderError {
     check_total(order)
   }
 
+  for number, rule in rules {
+    if rule.action is :included_tax(tax) {
+      order.rule_amounts[number] = include(edit order, tax, rule.scope)
+    }
+  }
+
   order
+}
+
+fn include(edit order: Priced, tax: IncludedRates, scope: Scope) -> Int fails OrderError {
+  var left = weights_of(order.prices, scope), amount = 0
+  for turn, rate in tax.rates {
+    per = Int(divisor(tax, turn))
+    rounded = rated(left.sum(), Rate { parts: rate.parts, per, rounding: tax.rounding })
+    amount += rounded
+
+    edit collected = order.included.get_or_insert(rate.name, List<Int?>.filled(left.size, none))
+    for at, share in spread(left, rate.parts, per, rounded) {
+      if covers(scope, at) { collected[at] = (collected[at] else 0) + share }
+      left[at] -= share
+    }
+  }
+
+  amount
+}
+
+fn divisor(tax: IncludedRates, turn: Int) -> i128 {
+  tax.rates[turn..].sum(rate => i128(rate.parts)) + tax.per
+}
+
+fn covers(scope: Scope, at: Int) -> Bool { not (scope is :only(chosen) and not chosen.has(at)) }
+
+// An item that the rule doesn't cover counts as free.
+fn weights_of(prices: [Int], scope: Scope) -> List<Int> {
+  List.filled_by(prices.size, at => if covers(scope, at) { prices[at] } else { 0 })
 }
 
 fn check_total(order: Priced) fails OrderError {

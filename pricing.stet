@@ -139,6 +139,7 @@ pub spec fn amount_of(action: Action, base: Int) -> Int {
     :amount_off(cents) => if cents > base { base } else { cents }
     :bundle_price(cents) => if cents > base { 0 } else { base - cents }
     :percent_off(rate) | :tax(_, rate) => rounded(base, rate)
+    :included_tax(_) => 0
   }
 }
 
@@ -146,7 +147,7 @@ pub spec fn amount_of(action: Action, base: Int) -> Int {
 pub spec fn rate_of(action: Action, base: Int) -> Fraction {
   match action {
     :percent_off(rate) | :tax(_, rate) => Fraction { numerator: rate.parts, denominator: rate.per }
-    :amount_off(_) | :bundle_price(_) => Fraction {
+    :amount_off(_) | :bundle_price(_) | :included_tax(_) => Fraction {
       numerator: amount_of(action, base),
       denominator: max(base, 1),
     }

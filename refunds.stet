@@ -3,7 +3,7 @@
 
 pub module
 
-part proofs/refunds
+part included, proofs/refunds
 
 import ./fair { Fraction, is_fair, is_within_a_cent, outranks, remainder_of, whole_cents }
 import ./pricing {
@@ -34,12 +34,28 @@ pub data Item { price: Cents, quantity: Positive = 1 }
 // 8.875% is 8875 parts per 100,000. `rounding` is applied once, to the rule's whole amount.
 pub data Rate { parts: NonNegative, per: Positive = 100, rounding: Round = :half_up }
 
+// The rates of the taxes that a price includes, as parts of its net. Central and state GST at 9%
+// each are two rates of 9 parts per 100. `rounding` is applied once to each rate's whole amount.
+pub data IncludedRates {
+  rates: List<IncludedRate>,
+  per: Positive = 100,
+  rounding: Round = :half_up,
+}
+
+pub data IncludedRate { name: Text, parts: NonNegative }
+
 // What a rule does to the items that it covers, at the prices that the earlier rules left.
 // - `amount_off` takes off that much, or all that they cost if that's less.
 // - `percent_off` takes off that fraction of what they cost.
 // - `bundle_price` brings them down to that price together. It never raises a price.
 // - `tax` collects that fraction of what they cost, on top. Rules with one name are one tax.
-pub type Action = amount_off(Cents) | percent_off(Rate) | bundle_price(Cents) | tax(Text, Rate)
+// - `included_tax` finds the tax in their final prices, wherever it stands, and changes no price.
+pub type Action =
+  | amount_off(Cents)
+  | percent_off(Rate)
+  | bundle_price(Cents)
+  | tax(Text, Rate)
+  | included_tax(IncludedRates)
 
 // `only` has positions in the list of items. Their order doesn't matter, and nor do repeats.
 pub type Scope = all | only(List<Int>)
@@ -49,8 +65,14 @@ pub data Rule { action: Action, scope: Scope = :all }
 // `rule_amounts` has what each rule came to, for the receipt. Refunds only need the record.
 pub data Allocation { record: Record, rule_amounts: List<Cents> }
 
-// `unknown_item` and `over_100_percent` have the position of the rule that's at fault.
-pub type OrderError = unknown_item(Size) | over_100_percent(Size) | too_large
+// All but `too_large` have the position of the rule that's at fault.
+pub type OrderError =
+  | unknown_item(Size)
+  | over_100_percent(Size)
+  | too_large
+  | no_rates(Size)
+  | rates_too_large(Size)
+  | already_included(Size)
 
 OrderError is Shown {
   fn text(self) -> Text {
@@ -58,6 +80,9 @@ OrderError is Shown {
       :unknown_item(rule) => "rule {rule} names an item that isn't in the order"
       :over_100_percent(rule) => "rule {rule} takes off more than 100%"
       :too_large => "the order comes to more than {Int.max_value()} cents"
+      :no_rates(rule) => "rule {rule} has no rate"
+      :rates_too_large(rule) => "rule {rule}'s rates are too large"
+      :already_included(rule) => "rule {rule} covers an item that already includes tax"
     }
   }
 }
@@ -135,6 +160,9 @@ pub fn allocate(items: [Item], rules: [Rule]) -> Allocation fails OrderError {
   var rule_amounts = List<Cents>()
   rule_amounts.reserve(rules.size)
 
+  // Which items an included rule has covered. It stays empty until there's such a rule.
+  var has_tax = List<Bool>()
+
   // The rules share these, and each uses only as much of them as it has items.
   var covered = List<Int>(), base = List<Cents>.filled(items.size, 0)
   var shares = List<Cents>.filled(items.size, 0), scratch = List.filled(2 * items.size, u64(0))
@@ -148,6 +176,11 @@ pub fn allocate(items: [Item], rules: [Rule]) -> Allocation fails OrderError {
 
     proof one_more_rule(items, rules, number)
     if not find_covered(rule.scope, items.size, edit covered) { fail :unknown_item(number) }
+    if rule.action is :included_tax(tax) {
+      has_tax.grow_to(items.size, false)
+      check_included(tax, covered, number, edit has_tax)
+    }
+
     size = covered.size
     for at, item in covered { base[at] = prices[item] }
     proof base_is_covered_prices(prices, rule.scope, covered, base[..size])
@@ -171,9 +204,10 @@ pub fn allocate(items: [Item], rules: [Rule]) -> Allocation fails OrderError {
     }
   }
 
+  included = included_taxes(prices, rules, edit rule_amounts)
   lines = List.filled_by(items.size, at => Line { price: prices[at], quantity: items[at].quantity })
   prove lines.sum(line => line.price) == prices.sum()
-  Allocation { record: record_of(lines, taxes), rule_amounts }
+  Allocation { record: record_of(lines, taxes, included), rule_amounts }
 }
 
 // Lists the scope's items once each, in the order of the items, since that's what settles a tie.
@@ -283,6 +317,8 @@ fn terms_of(action: Action, base: Cents, number: Size) -> (Ratio, Cents) fails O
     :bundle_price(price) => fixed_terms(max(base - price, 0), base)
     :percent_off(rate) if rate.parts > rate.per => fail :over_100_percent(number)
     :percent_off(rate) | :tax(_, rate) => rate_terms(rate, base)
+    // It takes nothing off, and its own amount has to wait for the final prices.
+    :included_tax(_) => fixed_terms(0, base)
   }
 }
 
