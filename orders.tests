@@ -2,7 +2,9 @@
 
 import random { Rng }
 import ./plain
-import ./refunds { Action, Damaged, Item, Rate, Record, Rule, Scope, allocate }
+import ./refunds {
+  Action, Amounts, Damaged, IncludedRate, IncludedRates, Item, Rate, Record, Rule, Scope, allocate,
+}
 
 const tax_names: List<Text> = ["state", "State", "state_liquor", "upstate", ""]
 
@@ -13,11 +15,30 @@ fn random_order(edit rng: Rng) -> (List<Item>, List<Rule>) {
     Item { price: rng.below(limit), quantity: 1 + rng.below([1, 4, 900, 1 << 62][rng.below(4)]) }
   })
 
-  rules = List.filled_by(rng.below(10), _ => {
+  var rules = List.filled_by(rng.below(10), _ => {
     Rule { action: random_action(edit rng, limit), scope: random_scope(edit rng, items.size) }
   })
 
+  // The included rules go anywhere in the list. Each item belongs to one of them, or to none.
+  count = rng.below(4)
+  owners = items.map(_ => rng.below(count + 1))
+  for owner in 0..count {
+    var chosen = List.filled_by(items.size, item => item).filter(item => owners[item] == owner)
+    rng.shuffle(edit chosen)
+    scope: Scope = if count == 1 and rng.below(2) == 0 { :all } else { :only(chosen) }
+    rules.insert(rng.below(rules.size + 1), Rule { action: random_included(edit rng), scope })
+  }
+
   (items, rules)
+}
+
+fn random_included(edit rng: Rng) -> Action {
+  per = [2, 100, 100_000, 1 << 60][rng.below(4)]
+  rates = List.filled_by(1 + rng.below(3), _ => {
+    IncludedRate { name: tax_names[rng.below(tax_names.size)], parts: rng.below(2 * per) }
+  })
+
+  :included_tax(IncludedRates { rates, per, rounding: Round.all[rng.below(Round.all.size)] })
 }
 
 fn random_action(edit rng: Rng, limit: Int) -> Action {
@@ -79,13 +100,21 @@ test "refunding everything, in any order or portions, returns what the receipt s
   allocation = allocate(items, rules)
 
   var price_owed = items.sum(item => item.price), taxes_owed = Map<Text, Int>()
+  var included_owed = 0
   for number, rule in rules {
     amount = allocation.rule_amounts[number]
     match rule.action {
       :tax(name, _) => taxes_owed.get_or_insert(name, 0) += amount
+      :included_tax(_) => included_owed += amount
       else => price_owed -= amount
     }
   }
+
+  paid = allocation.record.paid()
+  var net_owed = price_owed - included_owed
+  var amounts_owed = paid.included.map(tax => Int(tax.amount))
+  var nets_owed = paid.included.map(tax => Int(tax.net))
+  expect paid.net() == net_owed and amounts_owed.sum() == included_owed
 
   var sale = allocation.record, open = List.filled_by(items.size, item => item)
   var remaining = items.map(item => Int(item.quantity))
@@ -94,6 +123,11 @@ test "refunding everything, in any order or portions, returns what the receipt s
     refund = sale.refund(item, quantity)
     price_owed -= refund.price
     for at, cents in refund.taxes { taxes_owed.get_or_insert(sale.taxes[at].name, 0) -= cents }
+    net_owed -= refund.net()
+    for at, tax in refund.included {
+      amounts_owed[at] -= tax.amount
+      nets_owed[at] -= tax.net
+    }
 
     if rng.below(8) == 0 { sale = Record.from_bytes(sale.to_bytes()) }
     remaining[item] -= quantity
@@ -101,7 +135,22 @@ test "refunding everything, in any order or portions, returns what the receipt s
   }
 
   expect price_owed == 0 and taxes_owed.all((_, cents) => cents == 0)
+  expect net_owed == 0 and (amounts_owed + nets_owed).all(cents => cents == 0)
   for item in 0..items.size { expect sale.refund(item, 1) fails :too_many(0) }
+}
+
+test "an order pays and refunds the same without its included rules" (seed: u64) {
+  var rng = random.new(seed)
+  (items, rules) = random_order(edit rng)
+  var sale = allocate(items, rules).record
+  var bare = allocate(items, rules.filter(rule => rule.action is not :included_tax(_))).record
+  expect Amounts { ..sale.paid(), included: [] } == bare.paid()
+  for item, line in copy sale.lines {
+    first = rng.below(line.quantity + 1)
+    for quantity in [first, line.quantity - first] {
+      expect Amounts { ..sale.refund(item, quantity), included: [] } == bare.refund(item, quantity)
+    }
+  }
 }
 
 // A CRC-32C catches every change that's within four neighboring bytes.
@@ -132,6 +181,7 @@ test "any order ends as it does in the plain version" (items: List<Item>, rules:
 // faults, and so may an order.
 test "every three rules at the limits end as they do in the plain version" {
   most = Int.max_value()
+  half = IncludedRate { name: "state", parts: most / 2 }
   actions: List<Action> = [
     :amount_off(1),
     :bundle_price(100),
@@ -140,6 +190,9 @@ test "every three rules at the limits end as they do in the plain version" {
     :tax("state", Rate { parts: 1, per: most, rounding: :up }),
     :tax("state", Rate { parts: 100 }),
     :tax("city", Rate { parts: most, per: most - 1, rounding: :down }),
+    :included_tax(IncludedRates { rates: [] }),
+    :included_tax(IncludedRates { rates: [half, half], per: 1, rounding: :up }),
+    :included_tax(IncludedRates { rates: [half, half], per: 2 }),
   ]
 
   scopes: List<Scope> = [:all, :only([1]), :only([0, 2])]

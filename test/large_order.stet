@@ -1,7 +1,7 @@
-// Prices an order of a million items and a third of a million rules, saves it, and refunds it in
+// Prices an order of a million items and two thirds of a million rules, saves it, and refunds it in
 // portions. Anything quadratic in the items, the rules or the ties would never finish.
 
-import refunds { Item, Rate, Record, Rule }
+import refunds { IncludedRate, IncludedRates, Item, Rate, Record, Rule }
 
 const item_count = 999_999
 
@@ -18,21 +18,37 @@ fn main() {
   rules.push(Rule { action: :amount_off(500_000) })
   rules.push(Rule { action: :tax("state", Rate { parts: 8875, per: 100_000 }) })
 
+  // Each bundle has an included rule of its own, which comes to 8/120 and then 12/112 of the rest.
+  rates = [IncludedRate { name: "central", parts: 8 }, IncludedRate { name: "local", parts: 12 }]
+  for at in 0..item_count / 3 {
+    rules.push(Rule { ..rules[at], action: :included_tax(IncludedRates { rates }) })
+  }
+
   var record = Record.from_bytes(refunds.allocate(items, rules).record.to_bytes())
   if record.lines[499_999].price + 1 != record.lines[500_000].price {
     panic("the leftover cents didn't go to the first items")
   }
 
-  var price = 0, tax = 0
+  var price = 0, tax = 0, central = 0, local = 0, net = 0
   for grams in [333, 1, 666] {
     for item in reverse 0..item_count {
       refund = record.refund(item, grams)
       price += refund.price
       tax += refund.taxes[0]
+      central += refund.included[0].amount
+      local += refund.included[1].amount
+      net += refund.included[1].net
     }
   }
 
   if price != 2_999_996_999_999_500_000 or tax != 266_249_733_749_955_625 {
     panic("the refunds came to {price} and {tax}")
+  }
+
+  if central != 199_999_800_000_000_000
+      or local != 299_999_700_000_000_000
+      or net != 2_499_997_499_999_500_000
+      or record.paid().included[0].net != net {
+    panic("the included taxes came to {central} and {local} on {net}")
   }
 }
