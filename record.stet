@@ -1,5 +1,7 @@
 // What each item of an order cost, and how much of it has come back. Refunds need nothing else.
 
+part proofs/record
+
 import bytes { Bytes }
 import crc
 import ./ratio { Cents, Positive }
@@ -95,6 +97,29 @@ pub spec fn are_within_prices(included: [IncludedTax], lines: [Line]) -> Bool {
 
 pub spec fn share_of(tax: IncludedTax, item: Int) -> Int { tax.shares.get(item) else 0 }
 
+pub spec fn is_charged_on(tax: IncludedTax, item: Int) -> Bool { tax.covers.get(item) == true }
+
+// What these taxes leave of an item's price.
+pub spec fn net_of(included: [IncludedTax], item: Int, price: Int) -> Int {
+  price - included.sum(tax => share_of(tax, item))
+}
+
+// The net of the items that one of these taxes covers.
+pub spec fn net_charged(included: [IncludedTax], tax: IncludedTax, lines: [Line]) -> Int {
+  range_list(0, lines.size).sum(item => if is_charged_on(tax, item) {
+    net_of(included, item, lines[item].price)
+  } else {
+    0
+  })
+}
+
+// Whether `amounts` has all of each included tax, and all of the net that it's charged on.
+pub spec fn are_paid(amounts: [IncludedAmount], included: [IncludedTax], lines: [Line]) -> Bool {
+  amounts.size == included.size and every at, tax in included {
+    amounts[at].amount == tax.shares.sum() and amounts[at].net == net_charged(included, tax, lines)
+  }
+}
+
 // How much of an amount is due once `returned` of `quantity` has come back, to the nearest cent.
 pub spec fn due(amount: Int, returned: Int, quantity: Int) -> Int {
   if quantity <= 0 { 0 } else { (2 * amount * returned + quantity) / (2 * quantity) }
@@ -103,6 +128,51 @@ pub spec fn due(amount: Int, returned: Int, quantity: Int) -> Int {
 // How much more of an amount is due when a further `quantity` of the line comes back.
 pub spec fn newly_due(amount: Int, line: Line, quantity: Int) -> Int {
   due(amount, line.returned + quantity, line.quantity) - due(amount, line.returned, line.quantity)
+}
+
+// How much of the included tax at position `at` is due once `refunded` of an item's price has come
+// back. It's in proportion to what the earlier taxes leave of the two.
+pub spec fn included_due(
+  included: [IncludedTax],
+  at: Int,
+  item: Int,
+  price: Int,
+  refunded: Int,
+) -> Int {
+  tax = included.get(at) else return 0
+  earlier = included[..at]
+  due(share_of(tax, item), net_due(earlier, item, price, refunded), net_of(earlier, item, price))
+}
+
+// What these taxes leave of `refunded`.
+pub spec fn net_due(included: [IncludedTax], item: Int, price: Int, refunded: Int) -> Int {
+  tax = included.last() else return refunded
+  earlier = included[..included.size - 1]
+  left = net_due(earlier, item, price, refunded)
+  left - due(share_of(tax, item), left, net_of(earlier, item, price))
+}
+
+// Whether `amounts` has the increase in each included tax, and in the net that it's charged on,
+// when a further `quantity` of the line comes back.
+pub spec fn are_newly_due(
+  amounts: [IncludedAmount],
+  included: [IncludedTax],
+  item: Int,
+  line: Line,
+  quantity: Int,
+) -> Bool {
+  before = due(line.price, line.returned, line.quantity)
+  after = due(line.price, line.returned + quantity, line.quantity)
+  net = net_due(included, item, line.price, after) - net_due(included, item, line.price, before)
+  amounts.size == included.size
+    and amounts.sum(tax => tax.amount) + net == after - before
+    and net >= 0
+    and every at, tax in amounts {
+      tax.amount
+          == included_due(included, at, item, line.price, after)
+            - included_due(included, at, item, line.price, before)
+        and tax.net == if is_charged_on(included[at], item) { net } else { 0 }
+    }
 }
 
 // Whether `reason` says what's wrong with a request. A missing item comes before a bad quantity.
@@ -132,6 +202,8 @@ internal fn record_of(
 pub fn Record.paid(self) -> Amounts {
   claim result.price == @lines.sum(line => line.price) and result.taxes.size == @taxes.size
   claim every at, tax in @taxes { result.taxes[at] == tax.shares.sum() }
+  claim are_paid(result.included, @included, @lines)
+  claim result.included.sum(tax => tax.amount) <= result.price
   claim never panics
 
   Amounts {
@@ -142,19 +214,62 @@ pub fn Record.paid(self) -> Amounts {
 }
 
 fn included_paid(included: [IncludedTax], lines: [Line]) -> List<IncludedAmount> {
+  proved require are_within_prices(included, lines)
+  proved require lines.sum(line => line.price) <= Int.max_value()
+  claim are_paid(result, included, lines)
+  claim result.sum(tax => tax.amount) <= lines.sum(line => line.price)
+  claim never panics
+
   if included.is_empty() { return [] }
 
-  nets =
-    List.filled_by(lines.size, item => lines[item].price - included.sum(tax => tax.shares[item]))
-  included.map(tax => IncludedAmount {
+  proof included_is_within_total(included, lines)
+  nets = nets_of(included, lines)
+  prove every tax in included { tax.shares.sum() <= Int.max_value() }
+  amounts = included.map(tax => IncludedAmount {
     amount: tax.shares.sum(),
     net: covered_sum(nets, tax.covers),
   })
+
+  prove amounts.sum(tax => tax.amount) == included.sum(tax => tax.shares.sum())
+  prove every at, tax in included { amounts[at].net == net_charged(included, tax, lines) } by {
+    sum_same(
+      range_list(0, lines.size),
+      item => if tax.covers[item] { nets[item] } else { 0 },
+      item => if is_charged_on(tax, item) { net_of(included, item, lines[item].price) } else { 0 },
+    )
+  }
+
+  amounts
 }
 
-fn covered_sum(nets: [Int], covers: [Bool]) -> Int {
+fn nets_of(included: [IncludedTax], lines: [Line]) -> List<Cents> {
+  proved require are_within_prices(included, lines)
+  claim result.size == lines.size and result.sum() <= lines.sum(line => line.price)
+  claim every item, net in result { net == net_of(included, item, lines[item].price) }
+  claim never panics
+
+  var nets = List<Cents>()
+  for item, line in lines {
+    invariant nets.sum() <= lines[..item].sum(earlier => earlier.price)
+
+    prove included.sum(tax => tax.shares[item]) == included.sum(tax => share_of(tax, item))
+    nets.push(line.price - included.sum(tax => tax.shares[item]))
+  }
+
+  nets
+}
+
+fn covered_sum(nets: [Cents], covers: [Bool]) -> Cents {
+  require covers.size == nets.size
+  proved require nets.sum() <= Int.max_value()
+  claim result == range_list(0, nets.size).sum(item => if covers[item] { nets[item] } else { 0 })
+  claim never panics
+
   var sum = 0
   for item, net in nets {
+    invariant 0 <= sum <= nets[..item].sum()
+    invariant sum == range_list(0, item).sum(other => if covers[other] { nets[other] } else { 0 })
+
     if covers[item] { sum += net }
   }
 
@@ -172,6 +287,11 @@ pub fn Record.quote(self, item: Int, quantity: Int) -> Amounts fails RefundError
       }
   }
 
+  claim if succeeds {
+    are_newly_due(result.included, @included, item, @lines[item], quantity)
+  }
+
+  claim if succeeds { result.included.sum(tax => tax.amount) <= result.price }
   claim if fails reason { is_true_reason(reason, @lines, item, quantity) }
   claim never panics
   claim terminates
@@ -229,6 +349,12 @@ fn included_portions(
   line: Line,
   quantity: Int,
 ) -> List<IncludedAmount> {
+  require 0 <= quantity <= line.quantity - line.returned
+  proved require every tax in included { item < tax.shares.size and item < tax.covers.size }
+  proved require net_of(included, item, line.price) >= 0
+  claim are_newly_due(result, included, item, line, quantity)
+  claim never panics
+
   if included.is_empty() { return [] }
 
   // What the taxes so far leave of the price, and of what's been refunded before and after this.
@@ -236,9 +362,23 @@ fn included_portions(
   var before = running_total(price, line.returned, line.quantity)
   var after = running_total(price, line.returned + quantity, line.quantity)
 
+  spec first = before
+  spec last = after
   var amounts = List<Cents>()
-  for tax in included {
+  for at, tax in included {
+    invariant 0 <= before <= after <= price and price == net_of(included[..at], item, line.price)
+    invariant before == net_due(included[..at], item, line.price, first)
+    invariant after == net_due(included[..at], item, line.price, last)
+    invariant amounts.size == at and amounts.sum() + after - before == last - first
+    invariant every earlier, amount in amounts {
+      amount
+        == included_due(included, earlier, item, line.price, last)
+          - included_due(included, earlier, item, line.price, first)
+    }
+
     share = tax.shares[item]
+    prove net_of(included, item, line.price) <= price - share
+    proof due_follows_money(share, before, after, price)
     tax_before = if price == 0 { 0 } else { running_total(share, before, price) }
     tax_after = if price == 0 { 0 } else { running_total(share, after, price) }
     amounts.push(tax_after - tax_before)
