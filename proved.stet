@@ -1,8 +1,11 @@
 // Laws about several calls. This file is only here for its proofs, and users can't import it.
 
 import ./pricing { prices_left, tax_collected }
-import ./record { Line, Record, Tax, due }
-import ./refunds { Item, Rule, allocate }
+import ./record {
+  IncludedTax, Line, Record, Tax, are_within_prices, due, included_due, is_charged_on, net_charged,
+  net_due, net_of, share_of,
+}
+import ./refunds { Cents, Item, RefundError, Rule, allocate }
 
 pub data Request { item: Int, quantity: Int }
 
@@ -120,6 +123,62 @@ pub fn total_paid_back(edit record: Record, requests: [Request]) -> Int {
   proof total_due_is_bounded(taxes, record.lines)
   proof everything_comes_back(lines, requests, record.lines)
   sum
+}
+
+// The same, for any one of the included taxes. Returns its amount and the net that it's charged on.
+pub fn included_paid_back(edit record: Record, requests: [Request], tax: Size) -> (Int, Int) {
+  spec lines = (old record).lines
+  spec included = (old record).included
+
+  proved require every line in record.lines { line.returned == 0 }
+  proved require tax < record.included.size
+  claim result.0 <= (old record).paid().included[tax].amount
+  claim result.1 <= (old record).paid().included[tax].net
+  claim if asks_for_everything(requests, lines) {
+    result.0 == (old record).paid().included[tax].amount
+      and result.1 == (old record).paid().included[tax].net
+  }
+
+  var amount = 0, net = 0
+  proof included_back_is_bounded(included, tax, lines)
+  for done, request in requests {
+    invariant record.included == included
+    invariant has_granted(lines, requests[..done], record.lines)
+    invariant every item, line in record.lines { line.price == lines[item].price }
+    invariant amount == included_back(included, tax, record.lines)
+    invariant net == net_back(included, tax, record.lines)
+
+    spec before = record.lines
+    refund = record.refund(request.item, request.quantity) catch _ { continue }
+    proof included_back_grows(included, tax, before, record.lines, request.item)
+    amount += refund.included[tax].amount
+    net += refund.included[tax].net
+  }
+
+  proof included_back_is_bounded(included, tax, record.lines)
+  proof everything_comes_back(lines, requests, record.lines)
+  prove net_charged(included, included[tax], record.lines)
+    == net_charged(included, included[tax], lines)
+  (amount, net)
+}
+
+// A payment's net and included taxes add up to its price, and the net is never below zero.
+pub fn net_paid(record: Record) -> Cents {
+  claim result + record.paid().included.sum(tax => tax.amount) == record.paid().price
+  claim never panics
+
+  record.paid().net()
+}
+
+// The same, for a refund.
+pub fn net_paid_back(edit record: Record, request: Request) -> Cents fails RefundError {
+  claim if (old record).quote(request.item, request.quantity) returns quoted {
+    succeeds and result + quoted.included.sum(tax => tax.amount) == quoted.price
+  }
+
+  claim never panics
+
+  record.refund(request.item, request.quantity).net()
 }
 
 // What the customer is charged is every price and every tax, and it never overflows.
@@ -283,5 +342,143 @@ proof fn total_due_is_bounded(taxes: [Tax], lines: [Line]) {
     prove every tax in taxes { tax_due(tax.shares, lines) == tax.shares.sum() } by {
       tax_due_is_bounded(tax.shares, lines)
     }
+  }
+}
+
+spec fn price_back(line: Line) -> Int { due(line.price, line.returned, line.quantity) }
+
+spec fn item_tax_back(included: [IncludedTax], tax: Int, item: Int, line: Line) -> Int {
+  included_due(included, tax, item, line.price, price_back(line))
+}
+
+spec fn item_net_back(included: [IncludedTax], tax: Int, item: Int, line: Line) -> Int {
+  is_charged = included.get(tax) is some(found) and is_charged_on(found, item)
+  if is_charged { net_due(included, item, line.price, price_back(line)) } else { 0 }
+}
+
+spec fn included_back(included: [IncludedTax], tax: Int, lines: [Line]) -> Int {
+  range_list(0, lines.size).sum(item => item_tax_back(included, tax, item, lines[item]))
+}
+
+spec fn net_back(included: [IncludedTax], tax: Int, lines: [Line]) -> Int {
+  range_list(0, lines.size).sum(item => item_net_back(included, tax, item, lines[item]))
+}
+
+proof fn included_back_grows(
+  included: [IncludedTax],
+  tax: Int,
+  before: [Line],
+  after: [Line],
+  item: Int,
+) {
+  require 0 <= item < before.size, after.size == before.size
+  require every at, line in after { at == item or line == before[at] }
+  claim included_back(included, tax, after) - included_back(included, tax, before)
+    == item_tax_back(included, tax, item, after[item])
+      - item_tax_back(included, tax, item, before[item])
+  claim net_back(included, tax, after) - net_back(included, tax, before)
+    == item_net_back(included, tax, item, after[item])
+      - item_net_back(included, tax, item, before[item])
+
+  sum_differs_at(
+    range_list(0, before.size),
+    item,
+    at => item_tax_back(included, tax, at, after[at]),
+    at => item_tax_back(included, tax, at, before[at]),
+  )
+  sum_differs_at(
+    range_list(0, before.size),
+    item,
+    at => item_net_back(included, tax, at, after[at]),
+    at => item_net_back(included, tax, at, before[at]),
+  )
+}
+
+proof fn net_due_is_bounded(included: [IncludedTax], item: Int, price: Int, refunded: Int) {
+  require 0 <= refunded <= price, net_of(included, item, price) >= 0
+  claim 0 <= net_due(included, item, price, refunded) <= net_of(included, item, price)
+  claim if refunded == 0 { net_due(included, item, price, refunded) == 0 }
+  claim if refunded == price {
+    net_due(included, item, price, refunded) == net_of(included, item, price)
+  }
+
+  if included.last() is some(tax) {
+    earlier = included[..included.size - 1]
+    net_due_is_bounded(earlier, item, price, refunded)
+    part_is_bounded(
+      share_of(tax, item),
+      net_due(earlier, item, price, refunded),
+      net_of(earlier, item, price),
+    )
+  }
+}
+
+proof fn part_is_bounded(share: Int, refunded: Int, price: Int) {
+  require 0 <= share <= price, 0 <= refunded <= price
+  claim 0 <= due(share, refunded, price) <= share
+  claim 0 <= refunded - due(share, refunded, price) <= price - share
+  claim if refunded == price { due(share, refunded, price) == share }
+}
+
+proof fn item_back_is_bounded(included: [IncludedTax], tax: Int, item: Int, line: Line) {
+  require 0 <= tax < included.size, net_of(included, item, line.price) >= 0
+
+  spec amount = item_tax_back(included, tax, item, line)
+  spec net = item_net_back(included, tax, item, line)
+  spec all_net = if is_charged_on(included[tax], item) {
+    net_of(included, item, line.price)
+  } else {
+    0
+  }
+
+  claim amount <= share_of(included[tax], item) and net <= all_net
+  claim if line.returned == 0 { amount == 0 and net == 0 }
+  claim if line.returned == line.quantity {
+    amount == share_of(included[tax], item) and net == all_net
+  }
+
+  earlier = included[..tax]
+  due_is_bounded(line.price, line)
+  prove net_of(included, item, line.price)
+    <= net_of(earlier, item, line.price) - share_of(included[tax], item)
+  net_due_is_bounded(included, item, line.price, price_back(line))
+  net_due_is_bounded(earlier, item, line.price, price_back(line))
+  part_is_bounded(
+    share_of(included[tax], item),
+    net_due(earlier, item, line.price, price_back(line)),
+    net_of(earlier, item, line.price),
+  )
+}
+
+proof fn included_back_is_bounded(included: [IncludedTax], tax: Int, lines: [Line]) {
+  require 0 <= tax < included.size, are_within_prices(included, lines)
+
+  spec amount = included_back(included, tax, lines)
+  spec net = net_back(included, tax, lines)
+
+  claim amount <= included[tax].shares.sum() and net <= net_charged(included, included[tax], lines)
+  claim if every line in lines { line.returned == 0 } { amount == 0 and net == 0 }
+  claim if every line in lines { line.returned == line.quantity } {
+    amount == included[tax].shares.sum() and net == net_charged(included, included[tax], lines)
+  }
+
+  prove included[tax].shares.sum()
+    == range_list(0, lines.size).sum(item => share_of(included[tax], item))
+  prove every item, line in lines {
+    back = item_tax_back(included, tax, item, line)
+    left = item_net_back(included, tax, item, line)
+    share = share_of(included[tax], item)
+    all_net = if is_charged_on(included[tax], item) {
+      net_of(included, item, line.price)
+    } else {
+      0
+    }
+
+    back <= share
+      and left <= all_net
+      and (line.returned != 0 or (back == 0 and left == 0))
+      and (line.returned != line.quantity or (back == share and left == all_net))
+  } by {
+    item_back_is_bounded(included, tax, item, line)
   }
 }
