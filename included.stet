@@ -3,61 +3,160 @@
 part of refunds
 
 // Refuses an included rule that can't be applied, or else marks its items in `has_tax`.
-fn check_included(tax: IncludedRates, covered: [Int], number: Size, edit has_tax: [Bool])
-    fails OrderError {
+fn check_included(
+  tax: IncludedRates,
+  covered: [Int],
+  number: Size,
+  item_count: Size,
+  edit has_tax: List<Bool>,
+) fails OrderError {
+  spec is_too_large = divisor(tax, 0) > Int.max_value()
+  spec overlaps = any item in covered { is_marked(old has_tax, item) }
+
+  proved require are_positions(covered, item_count)
+  claim succeeds == not (tax.rates.is_empty() or is_too_large or overlaps)
+  claim if fails reason {
+    reason
+      == if tax.rates.is_empty() {
+        :no_rates(number)
+      } else if is_too_large {
+        :rates_too_large(number)
+      } else {
+        :already_included(number)
+      }
+  }
+
+  claim if succeeds {
+    every item in 0..item_count {
+      is_marked(has_tax, item) == (is_marked(old has_tax, item) or covered.has(item))
+    }
+  }
+
+  claim never panics
+
   if tax.rates.is_empty() { fail :no_rates(number) }
   if gross_parts(tax) is none { fail :rates_too_large(number) }
+  has_tax.grow_to(item_count, false)
   if covered.any(item => has_tax[item]) { fail :already_included(number) }
-  for item in covered { has_tax[item] = true }
+  for at, item in covered {
+    invariant every other in 0..item_count {
+      has_tax[other] == (is_marked(old has_tax, other) or covered[..at].has(other))
+    }
+
+    has_tax[item] = true
+  }
 }
 
 // Returns how many parts a price has, when its net has `per` of them: 120 for a 20% tax.
 fn gross_parts(tax: IncludedRates) -> Positive? {
+  claim if result is some(parts) {
+    parts == divisor(tax, 0)
+  } else {
+    divisor(tax, 0) > Int.max_value()
+  }
+
+  claim never panics
+
   var parts = tax.per
-  for rate in tax.rates { parts = try parts.checked_add(rate.parts) }
+  for at, rate in tax.rates {
+    invariant parts == tax.per + tax.rates[..at].sum(earlier => earlier.parts)
+
+    parts = try parts.checked_add(rate.parts)
+  }
+
   parts
 }
 
 // Returns the taxes that the final prices include, and fills in what each included rule comes to.
-// The rules have been checked.
 fn included_taxes(prices: [Cents], rules: [Rule], edit amounts: [Cents]) -> List<IncludedTax> {
+  spec turns = turns_of(rules, rules.size)
+
+  require amounts.size == rules.size
+  proved require prices.sum() <= Int.max_value() and are_checked(rules, prices.size)
+  claim are_the_included(result, prices, turns) and are_taken_fairly(prices, turns)
+  claim result.sum(tax => tax.shares.sum()) == amount_taken(prices, turns)
+  claim are_within(result, prices)
+  claim every number, rule in rules {
+    amounts[number]
+      == if rule.action is :included_tax(_) {
+        included_amount(prices, rules, number)
+      } else {
+        (old amounts)[number]
+      }
+  }
+
+  claim never panics
+
+  proof before_any_turn(prices, rules)
   if not rules.any(rule => rule.action is :included_tax(_)) { return [] }
 
   var nets = copy prices, included = List<IncludedTax>(), covered = List<Int>()
   for number, rule in rules {
+    invariant has_taken(prices, turns_of(rules, number), nets, included)
+    invariant every other, amount in amounts {
+      amount
+        == if other < number and rules[other].action is :included_tax(_) {
+          included_amount(prices, rules, other)
+        } else {
+          (old amounts)[other]
+        }
+    }
+
     if rule.action is :included_tax(tax) {
       _ = find_covered(rule.scope, prices.size, edit covered)
-      amounts[number] = take_rates(tax, covered, edit nets, edit included)
+      var per = gross_parts(tax) else panic("the rule was checked"), amount = 0
+      spec before = turns_of(rules, number)
+      proof what_is_taken(prices, before, nets, included)
+      for at, rate in tax.rates {
+        invariant per == divisor(tax, at)
+        invariant has_taken(prices, with_turns(before, tax, rule.scope, at), nets, included)
+        invariant amount
+          == amount_taken(prices, with_turns(before, tax, rule.scope, at))
+            - amount_taken(prices, before)
+        invariant 0 <= amount <= prices.sum() - nets.sum()
+
+        spec earlier_nets = nets
+        spec earlier = included
+        spec done = with_turns(before, tax, rule.scope, at)
+        proof one_more_rate(before, tax, rule.scope, at)
+        fraction = Rate { parts: rate.parts, per, rounding: tax.rounding }
+        spec turn = Turn {
+          name: rate.name,
+          rule: Rule { action: :percent_off(fraction), scope: rule.scope },
+        }
+
+        proof what_is_taken(prices, done, nets, included)
+        shares = shares_at(fraction, nets, covered)
+        proof shares_are_the_turns(nets, turn, covered, shares)
+        take_off(edit nets, covered, shares)
+        collect_included(edit included, rate.name, nets.size, covered, shares)
+        proof one_more_turn(
+          prices, done, turn, covered, shares, earlier_nets, nets, earlier, included,
+        )
+        amount += shares.sum()
+        per -= rate.parts
+      }
+
+      amounts[number] = amount
     }
   }
 
+  proof what_is_taken(prices, turns, nets, included)
   included
-}
-
-// Moves each of a rule's rates in turn from `nets` to `included`, and returns what they come to.
-fn take_rates(
-  tax: IncludedRates,
-  covered: [Int],
-  edit nets: [Cents],
-  edit included: List<IncludedTax>,
-) -> Cents {
-  var per = gross_parts(tax) else panic("the rule was checked"), sum = 0
-  for rate in tax.rates {
-    shares = shares_at(Rate { parts: rate.parts, per, rounding: tax.rounding }, nets, covered)
-    take_off(edit nets, covered, shares)
-    collect_included(edit included, rate.name, nets.size, covered, shares)
-    sum += shares.sum()
-    per -= rate.parts
-  }
-
-  sum
 }
 
 // Returns each covered item's share of a rate that's at most 100%.
 fn shares_at(rate: Rate, prices: [Cents], covered: [Int]) -> List<Cents> {
+  proved require rate.parts <= rate.per and are_positions(covered, prices.size)
+  proved require prices.sum() <= Int.max_value()
+  claim is_fair_at(rate, prices, covered, result)
+  claim result.size == covered.size and every at, item in covered { result[at] <= prices[item] }
+  claim never panics
+
   base = covered.map(item => prices[item])
-  amount =
-    base.sum().mul_div(rate.parts, rate.per, rate.rounding) else panic("the rate is at most 100%")
+  proof covered_sum_fits(prices, covered, base)
+  amount = base.sum().mul_div(rate.parts, rate.per, rate.rounding) else never
+  prove amount == pricing.rounded(base.sum(), rate)
   var shares = List<Cents>.filled(base.size, 0), scratch = List.filled(2 * base.size, u64(0))
   spread(base, Ratio(rate.parts, rate.per), amount, edit shares, edit scratch)
   shares
@@ -70,10 +169,33 @@ fn collect_included(
   covered: [Int],
   shares: [Cents],
 ) {
-  edit tax = included[find_or_add_included(edit included, name, item_count)]
+  require shares.size == covered.size
+  proved require are_positions(covered, item_count)
+  proved require every tax in included {
+    tax.shares.size == item_count and tax.covers.size == item_count
+  }
+
+  proved require included.sum(tax => tax.shares.sum()) + shares.sum() <= Int.max_value()
+  claim has_included(old included, included, name, covered, by_item(covered, shares, item_count))
+  claim included.sum(tax => tax.shares.sum())
+    == (old included).sum(tax => tax.shares.sum()) + shares.sum()
+  claim never panics
+
+  edit collected = included[find_or_add_included(edit included, name, item_count)]
+  spec before = collected
+  spec all = by_item(covered, shares, item_count)
   for at, item in covered {
-    tax.shares[item] += shares[at]
-    tax.covers[item] = true
+    invariant collected.shares.sum() == before.shares.sum() + shares[..at].sum()
+    invariant every other, cents in collected.shares {
+      cents == before.shares[other] + if covered[..at].has(other) { all[other] } else { 0 }
+    }
+
+    invariant every other, is_covered in collected.covers {
+      is_covered == (before.covers[other] or covered[..at].has(other))
+    }
+
+    collected.shares[item] += shares[at]
+    collected.covers[item] = true
   }
 }
 

@@ -1,6 +1,6 @@
 // Laws about several calls. This file is only here for its proofs, and users can't import it.
 
-import ./pricing { prices_left, tax_collected }
+import ./pricing { is_spread_fairly, prices_left, rule_shares, tax_collected }
 import ./record {
   IncludedTax, Line, Record, Tax, are_within_prices, due, included_due, is_charged_on, net_charged,
   net_due, net_of, share_of,
@@ -13,7 +13,10 @@ pub data Request { item: Int, quantity: Int }
 // pricing.stet's definitions, so they can't share a mistake in those.
 pub proof fn unlisted_item_keeps_its_price(items: [Item], rules: [Rule], item: Size) {
   require item < items.size
-  require every rule in rules { rule.action is :tax(_, _) or leaves_out(rule, item) }
+  require every rule in rules {
+    rule.action is :tax(_, _) | :included_tax(_) or leaves_out(rule, item)
+  }
+
   claim if allocate(items, rules) returns sale {
     sale.record.lines[item].price == items[item].price
   }
@@ -21,6 +24,8 @@ pub proof fn unlisted_item_keeps_its_price(items: [Item], rules: [Rule], item: S
   if allocate(items, rules) returns _ {
     prove every done in 0..=rules.size {
       prices_left(items, rules, done)[item] == items[item].price
+    } by {
+      price_is_kept(items, rules, item, done)
     }
   }
 }
@@ -481,4 +486,28 @@ proof fn included_back_is_bounded(included: [IncludedTax], tax: Int, lines: [Lin
   } by {
     item_back_is_bounded(included, tax, item, line)
   }
+}
+
+proof fn price_is_kept(items: [Item], rules: [Rule], item: Int, done: Int) {
+  require 0 <= item < items.size, 0 <= done <= rules.size
+  require every number, rule in rules {
+    rule.action is :tax(_, _) | :included_tax(_)
+      or (leaves_out(rule, item) and is_spread_fairly(prices_left(items, rules, number), rule))
+  }
+
+  claim prices_left(items, rules, done)[item] == items[item].price
+
+  if done > 0 {
+    price_is_kept(items, rules, item, done - 1)
+    if rules[done - 1].action is :included_tax(_) {
+      included_rule_changes_nothing(items, rules, done - 1)
+    }
+  }
+}
+
+proof fn included_rule_changes_nothing(items: [Item], rules: [Rule], number: Int) {
+  require 0 <= number < rules.size, rules[number].action is :included_tax(_)
+  claim prices_left(items, rules, number + 1) == prices_left(items, rules, number)
+
+  prove every share in rule_shares(prices_left(items, rules, number), rules[number]) { share == 0 }
 }

@@ -3,16 +3,18 @@
 
 pub module
 
-part included, proofs/refunds
+part included, proofs/included, proofs/refunds
 
 import ./fair { Fraction, is_fair, is_within_a_cent, outranks, remainder_of, whole_cents }
 import ./pricing {
-  amount_of, are_the_taxes, covered_prices, covers, is_over_100_percent, is_reached,
-  is_spread_fairly, is_tax_named, is_valid, names_missing_item, order_total, prices_left, rate_of,
-  rule_amount, rule_shares, tax_names, taxes_charged,
+  Turn, amount_of, amount_taken, are_taken_fairly, are_the_included, are_the_taxes, covered_prices,
+  covers, divisor, has_no_rates, has_too_large_rates, included_amount, included_names, includes_tax,
+  includes_tax_twice, is_over_100_percent, is_reached, is_spread_fairly, is_tax_named, is_valid,
+  names_missing_item, nets_left, order_total, prices_left, rate_of, rule_amount, rule_shares,
+  tax_names, taxes_charged, turn_of, turns_of, with_turns,
 }
 import ./ratio { Ratio }
-import ./record { record_of }
+import ./record { are_within_prices, record_of, share_of }
 import ./spread { spread }
 
 pub type Cents = ratio.Cents
@@ -89,6 +91,9 @@ OrderError is Shown {
 
 // Applies the rules to the items, one after another. pricing.stet defines the claims' terms.
 pub fn allocate(items: [Item], rules: [Rule]) -> Allocation fails OrderError {
+  spec final = prices_left(items, rules, rules.size)
+  spec turns = turns_of(rules, rules.size)
+
   // Every valid order is accepted, and a refusal is for the first fault. The items' own total comes
   // first, and then each rule in turn. Within a rule, a missing item comes before the rest.
   claim succeeds == is_valid(items, rules, rules.size)
@@ -100,6 +105,23 @@ pub fn allocate(items: [Item], rules: [Rule]) -> Allocation fails OrderError {
 
   claim if fails :over_100_percent(number) {
     is_reached(items, rules, number) and is_over_100_percent(rules[number])
+  }
+
+  claim if fails :no_rates(number) {
+    is_reached(items, rules, number) and has_no_rates(rules[number])
+  }
+
+  claim if fails :rates_too_large(number) {
+    is_reached(items, rules, number)
+      and not has_no_rates(rules[number])
+      and has_too_large_rates(rules[number])
+  }
+
+  claim if fails :already_included(number) {
+    is_reached(items, rules, number)
+      and not has_no_rates(rules[number])
+      and not has_too_large_rates(rules[number])
+      and includes_tax_twice(rules, number, items.size)
   }
 
   claim if fails :too_large {
@@ -123,14 +145,17 @@ pub fn allocate(items: [Item], rules: [Rule]) -> Allocation fails OrderError {
       and result.record.lines.sum(line => line.price)
         == items.sum(item => item.price) - discount_total(rules, result.rule_amounts)
       and result.record.taxes.sum(tax => tax.shares.sum()) == tax_total(rules, result.rule_amounts)
+      and result.record.included.sum(tax => tax.shares.sum())
+        == included_total(rules, result.rule_amounts)
   }
 
   // Each rule comes to what it should at the prices that the earlier ones left, and is spread by
   // largest remainders over just the items that it covers. The record has the prices that remain.
   claim if succeeds {
     every number, rule in rules {
-      result.rule_amounts[number] == rule_amount(prices_left(items, rules, number), rule)
-        and is_spread_fairly(prices_left(items, rules, number), rule)
+      rule.action is :included_tax(_)
+        or (result.rule_amounts[number] == rule_amount(prices_left(items, rules, number), rule)
+          and is_spread_fairly(prices_left(items, rules, number), rule))
     }
   }
 
@@ -142,6 +167,20 @@ pub fn allocate(items: [Item], rules: [Rule]) -> Allocation fails OrderError {
 
   // Each tax is kept under its own name.
   claim if succeeds { are_the_taxes(result.record.taxes, items, rules, rules.size) }
+
+  // The included rates come out of the final prices in turn, each by largest remainders. They're
+  // kept under their own names, and each included rule comes to what its rates took.
+  claim if succeeds {
+    are_the_included(result.record.included, final, turns) and are_taken_fairly(final, turns)
+  }
+
+  claim if succeeds {
+    every number, rule in rules {
+      if rule.action is :included_tax(_) {
+        result.rule_amounts[number] == included_amount(final, rules, number)
+      }
+    }
+  }
 
   // This covers the test that a price isn't below zero, which is made wherever Cents are stored.
   claim never panics
@@ -173,14 +212,17 @@ pub fn allocate(items: [Item], rules: [Rule]) -> Allocation fails OrderError {
     invariant follows_rules(items, rules, number, prices, taxes, rule_amounts)
     invariant is_valid(items, rules, number) and total == order_total(items, rules, number)
     invariant total == prices.sum() + taxes.sum(tax => tax.shares.sum())
+    invariant marks_included(has_tax, rules, number, items.size)
 
     proof one_more_rule(items, rules, number)
     if not find_covered(rule.scope, items.size, edit covered) { fail :unknown_item(number) }
+    spec marked = has_tax
+    proof overlap_is_found(marked, rules, number, covered, items.size)
     if rule.action is :included_tax(tax) {
-      has_tax.grow_to(items.size, false)
-      check_included(tax, covered, number, edit has_tax)
+      check_included(tax, covered, number, items.size, edit has_tax)
     }
 
+    proof marks_follow_the_rule(marked, has_tax, rules, number, covered, items.size)
     size = covered.size
     for at, item in covered { base[at] = prices[item] }
     proof base_is_covered_prices(prices, rule.scope, covered, base[..size])
@@ -204,9 +246,13 @@ pub fn allocate(items: [Item], rules: [Rule]) -> Allocation fails OrderError {
     }
   }
 
+  spec provisional = rule_amounts
+  proof valid_rules_are_checked(items, rules)
   included = included_taxes(prices, rules, edit rule_amounts)
+  proof totals_are_kept(prices, rules, provisional, rule_amounts)
   lines = List.filled_by(items.size, at => Line { price: prices[at], quantity: items[at].quantity })
   prove lines.sum(line => line.price) == prices.sum()
+  proof lines_hold_included(included, prices, lines)
   Allocation { record: record_of(lines, taxes, included), rule_amounts }
 }
 
@@ -300,7 +346,7 @@ fn terms_of(action: Action, base: Cents, number: Size) -> (Ratio, Cents) fails O
     action is :tax(_, _) and amount_of(action, base) > Int.max_value()
   }
 
-  claim never fails :unknown_item(_)
+  claim if fails reason { reason is :over_100_percent(_) | :too_large }
   claim if succeeds and action is not :tax(_, _) {
     result.1 <= base and result.0.numerator <= result.0.denominator
   }
@@ -333,9 +379,9 @@ fn rate_terms(rate: Rate, base: Cents) -> (Ratio, Cents) fails OrderError {
   (Ratio(rate.parts, rate.per), amount)
 }
 
-// What the discounts come to, and what the taxes do, among the rules that have an amount so far.
+// What each kind of rule comes to, among the rules that have an amount so far.
 pub spec fn discount_total(rules: [Rule], amounts: [Cents]) -> Int {
-  amounts.sum() - tax_total(rules, amounts)
+  amounts.sum() - tax_total(rules, amounts) - included_total(rules, amounts)
 }
 
 pub spec fn tax_total(rules: [Rule], amounts: [Cents]) -> Int {
@@ -343,4 +389,11 @@ pub spec fn tax_total(rules: [Rule], amounts: [Cents]) -> Int {
   last = amounts.size - 1
   is_tax = rules.get(last) is some(rule) and rule.action is :tax(_, _)
   tax_total(rules, amounts[..last]) + if is_tax { amount } else { 0 }
+}
+
+pub spec fn included_total(rules: [Rule], amounts: [Cents]) -> Int {
+  amount = amounts.last() else return 0
+  last = amounts.size - 1
+  is_included = rules.get(last) is some(rule) and rule.action is :included_tax(_)
+  included_total(rules, amounts[..last]) + if is_included { amount } else { 0 }
 }

@@ -226,6 +226,9 @@ proof fn one_more_rule(items: [Item], rules: [Rule], number: Int) {
   claim is_valid(items, rules, number + 1)
     == (not names_missing_item(rule, items.size)
       and not is_over_100_percent(rule)
+      and not has_no_rates(rule)
+      and not has_too_large_rates(rule)
+      and not includes_tax_twice(rules, number, items.size)
       and after <= Int.max_value())
   claim if is_valid(items, rules, rules.size) { is_valid(items, rules, number + 1) }
 
