@@ -1,6 +1,9 @@
 // Laws about several calls. This file is only here for its proofs, and users can't import it.
 
-import ./pricing { is_spread_fairly, prices_left, rule_shares, tax_collected }
+import ./pricing {
+  are_the_taxes, is_spread_fairly, is_valid, name_covers, order_total, prices_left, rule_shares,
+  tax_collected, tax_names, taxes_charged, turns_of, with_turns,
+}
 import ./record {
   IncludedTax, Line, Record, Tax, are_within_prices, due, included_due, is_charged_on, net_charged,
   net_due, net_of, share_of,
@@ -9,7 +12,7 @@ import ./refunds { Cents, Item, RefundError, Rule, allocate }
 
 pub data Request { item: Int, quantity: Int }
 
-// An item that no discount lists costs just what it did. This claim and the next don't use
+// An item that no discount lists costs just what it did. This claim and the next three don't use
 // pricing.stet's definitions, so they can't share a mistake in those.
 pub proof fn unlisted_item_keeps_its_price(items: [Item], rules: [Rule], item: Size) {
   require item < items.size
@@ -43,6 +46,45 @@ pub proof fn unlisted_item_is_not_taxed(items: [Item], rules: [Rule], item: Size
 
   if allocate(items, rules) returns _ {
     prove every done in 0..=rules.size { tax_collected(items, rules, done, name, item) == 0 }
+  }
+}
+
+// Nor does an item include a tax, or count in its net, unless a rate of that name covers it.
+pub proof fn unlisted_item_includes_no_tax(items: [Item], rules: [Rule], item: Size, name: Text) {
+  require item < items.size
+  require every rule in rules {
+    if rule.action is :included_tax(tax) and tax.rates.any(rate => rate.name == name) {
+      leaves_out(rule, item)
+    }
+  }
+
+  claim if allocate(items, rules) returns sale {
+    every tax in sale.record.included {
+      tax.name != name or (tax.shares[item] == 0 and not tax.covers[item])
+    }
+  }
+
+  name_leaves_out(rules, rules.size, item, name)
+}
+
+// An order is accepted without its included rules too, and has the same prices and added taxes.
+// Those are all that the total of a payment or a refund depends on.
+pub proof fn included_tax_changes_no_payment(items: [Item], rules: [Rule], bare: [Rule]) {
+  require bare == rules.filter(rule => rule.action is not :included_tax(_))
+  claim if allocate(items, rules) returns sale {
+    allocate(items, bare) returns other
+      and other.record.lines == sale.record.lines
+      and other.record.taxes == sale.record.taxes
+  }
+
+  if allocate(items, rules) returns sale {
+    bare_rules_keep_up(items, rules, bare, rules.size)
+    prove kept(rules, rules.size) == bare.size
+    prove is_valid(items, bare, bare.size)
+    if allocate(items, bare) returns other {
+      taxes_are_the_same(items, rules, bare, sale.record.taxes, other.record.taxes)
+      prove other.record.lines == sale.record.lines
+    }
   }
 }
 
@@ -510,4 +552,119 @@ proof fn included_rule_changes_nothing(items: [Item], rules: [Rule], number: Int
   claim prices_left(items, rules, number + 1) == prices_left(items, rules, number)
 
   prove every share in rule_shares(prices_left(items, rules, number), rules[number]) { share == 0 }
+}
+
+proof fn name_leaves_out(rules: [Rule], done: Int, item: Int, name: Text) {
+  require 0 <= done <= rules.size
+  require every rule in rules {
+    if rule.action is :included_tax(tax) and tax.rates.any(rate => rate.name == name) {
+      leaves_out(rule, item)
+    }
+  }
+
+  claim not name_covers(turns_of(rules, done), name, item)
+
+  if done > 0 {
+    name_leaves_out(rules, done - 1, item, name)
+    rule = rules[done - 1]
+    if rule.action is :included_tax(tax) {
+      prove every count in 0..=tax.rates.size {
+        not name_covers(with_turns(turns_of(rules, done - 1), tax, rule.scope, count), name, item)
+      }
+    }
+  }
+}
+
+// How many of the first `done` rules aren't included rules.
+spec fn kept(rules: [Rule], done: Int) -> Int {
+  if 0 <= done <= rules.size {
+    rules[..done].count(rule => rule.action is not :included_tax(_))
+  } else {
+    0
+  }
+}
+
+proof fn next_bare_rule(rules: [Rule], bare: [Rule], number: Int) {
+  require bare == rules.filter(rule => rule.action is not :included_tax(_)),
+    0 <= number < rules.size
+
+  spec at = kept(rules, number)
+
+  claim if rules[number].action is :included_tax(_) {
+    kept(rules, number + 1) == at
+  } else {
+    kept(rules, number + 1) == at + 1 and 0 <= at < bare.size and bare[at] == rules[number]
+  }
+
+  prove rules == rules[..number] + rules[number..]
+  prove bare
+    == rules[..number].filter(rule => rule.action is not :included_tax(_))
+      + rules[number..].filter(rule => rule.action is not :included_tax(_))
+  prove rules[number..] == [rules[number]] + rules[number + 1..]
+}
+
+proof fn one_more_valid_rule(items: [Item], rules: [Rule], number: Int, bare: [Rule], at: Int) {
+  require 0 <= number < rules.size, 0 <= at < bare.size, bare[at] == rules[number]
+  require rules[number].action is not :included_tax(_)
+  require is_valid(items, rules, rules.size), is_valid(items, bare, at)
+  require prices_left(items, bare, at + 1) == prices_left(items, rules, number + 1)
+  require taxes_charged(items, bare, at + 1) == taxes_charged(items, rules, number + 1)
+  claim is_valid(items, bare, at + 1)
+
+  prove order_total(items, bare, at + 1) == order_total(items, rules, number + 1)
+}
+
+proof fn bare_rules_keep_up(items: [Item], rules: [Rule], bare: [Rule], done: Int) {
+  require bare == rules.filter(rule => rule.action is not :included_tax(_))
+  require 0 <= done <= rules.size, is_valid(items, rules, rules.size)
+
+  spec at = kept(rules, done)
+
+  claim prices_left(items, bare, at) == prices_left(items, rules, done)
+  claim taxes_charged(items, bare, at) == taxes_charged(items, rules, done)
+  claim tax_names(bare, at) == tax_names(rules, done)
+  claim every name: Text {
+    every item in 0..items.size {
+      tax_collected(items, bare, at, name, item) == tax_collected(items, rules, done, name, item)
+    }
+  }
+
+  claim is_valid(items, bare, at)
+
+  if done == 0 {
+    prove order_total(items, bare, 0) == order_total(items, rules, 0)
+  } else {
+    bare_rules_keep_up(items, rules, bare, done - 1)
+    next_bare_rule(rules, bare, done - 1)
+    if rules[done - 1].action is :included_tax(_) {
+      included_rule_changes_nothing(items, rules, done - 1)
+    } else {
+      one_more_valid_rule(items, rules, done - 1, bare, at - 1)
+    }
+  }
+}
+
+proof fn taxes_are_the_same(
+  items: [Item],
+  rules: [Rule],
+  bare: [Rule],
+  taxes: [Tax],
+  others: [Tax],
+) {
+  require are_the_taxes(taxes, items, rules, rules.size),
+    are_the_taxes(others, items, bare, bare.size)
+  require tax_names(bare, bare.size) == tax_names(rules, rules.size)
+  require every name: Text {
+    every item in 0..items.size {
+      tax_collected(items, bare, bare.size, name, item)
+        == tax_collected(items, rules, rules.size, name, item)
+    }
+  }
+
+  claim others == taxes
+
+  names = tax_names(rules, rules.size)
+  prove every at, tax in taxes { names[at] == tax.name }
+  prove every at, tax in others { names[at] == tax.name }
+  prove every at, tax in taxes { others[at].shares == tax.shares }
 }
