@@ -38,13 +38,7 @@ fn check_included(
   if gross_parts(tax) is none { fail :rates_too_large(number) }
   has_tax.grow_to(item_count, false)
   if covered.any(item => has_tax[item]) { fail :already_included(number) }
-  for at, item in covered {
-    invariant every other in 0..item_count {
-      has_tax[other] == (is_marked(old has_tax, other) or covered[..at].has(other))
-    }
-
-    has_tax[item] = true
-  }
+  for item in covered { has_tax[item] = true }
 }
 
 // Returns how many parts a price has, when its net has `per` of them: 120 for a 20% tax.
@@ -58,11 +52,7 @@ fn gross_parts(tax: IncludedRates) -> Positive? {
   claim never panics
 
   var parts = tax.per
-  for at, rate in tax.rates {
-    invariant parts == tax.per + tax.rates[..at].sum(earlier => earlier.parts)
-
-    parts = try parts.checked_add(rate.parts)
-  }
+  for rate in tax.rates { parts = try parts.checked_add(rate.parts) }
 
   parts
 }
@@ -156,7 +146,6 @@ fn shares_at(rate: Rate, prices: [Cents], covered: [Int]) -> List<Cents> {
   base = covered.map(item => prices[item])
   proof covered_sum_fits(prices, covered, base)
   amount = base.sum().mul_div(rate.parts, rate.per, rate.rounding) else never
-  prove amount == pricing.rounded(base.sum(), rate)
   var shares = List<Cents>.filled(base.size, 0), scratch = List.filled(2 * base.size, u64(0))
   spread(base, Ratio(rate.parts, rate.per), amount, edit shares, edit scratch)
   shares

@@ -80,10 +80,8 @@ pub proof fn included_tax_changes_no_payment(items: [Item], rules: [Rule], bare:
   if allocate(items, rules) returns sale {
     bare_rules_keep_up(items, rules, bare, rules.size)
     prove kept(rules, rules.size) == bare.size
-    prove is_valid(items, bare, bare.size)
     if allocate(items, bare) returns other {
       taxes_are_the_same(items, rules, bare, sale.record.taxes, other.record.taxes)
-      prove other.record.lines == sale.record.lines
     }
   }
 }
@@ -129,6 +127,8 @@ pub fn tax_paid_back(edit record: Record, requests: [Request], tax: Size) -> Int
   for done, request in requests {
     invariant record.taxes == (old record).taxes and record.lines.size == shares.size
     invariant sum == tax_due(shares, record.lines)
+
+    // This is what ties the record to the requests, for the last claim.
     invariant has_granted(lines, requests[..done], record.lines)
 
     refund = record.refund(request.item, request.quantity) catch _ { continue }
@@ -189,9 +189,7 @@ pub fn included_paid_back(edit record: Record, requests: [Request], tax: Size) -
   var amount = 0, net = 0
   proof included_back_is_bounded(included, tax, lines)
   for done, request in requests {
-    invariant record.included == included
     invariant has_granted(lines, requests[..done], record.lines)
-    invariant every item, line in record.lines { line.price == lines[item].price }
     invariant amount == included_back(included, tax, record.lines)
     invariant net == net_back(included, tax, record.lines)
 
@@ -452,19 +450,7 @@ proof fn net_due_is_bounded(included: [IncludedTax], item: Int, price: Int, refu
   if included.last() is some(tax) {
     earlier = included[..included.size - 1]
     net_due_is_bounded(earlier, item, price, refunded)
-    part_is_bounded(
-      share_of(tax, item),
-      net_due(earlier, item, price, refunded),
-      net_of(earlier, item, price),
-    )
   }
-}
-
-proof fn part_is_bounded(share: Int, refunded: Int, price: Int) {
-  require 0 <= share <= price, 0 <= refunded <= price
-  claim 0 <= due(share, refunded, price) <= share
-  claim 0 <= refunded - due(share, refunded, price) <= price - share
-  claim if refunded == price { due(share, refunded, price) == share }
 }
 
 proof fn item_back_is_bounded(included: [IncludedTax], tax: Int, item: Int, line: Line) {
@@ -490,11 +476,6 @@ proof fn item_back_is_bounded(included: [IncludedTax], tax: Int, item: Int, line
     <= net_of(earlier, item, line.price) - share_of(included[tax], item)
   net_due_is_bounded(included, item, line.price, price_back(line))
   net_due_is_bounded(earlier, item, line.price, price_back(line))
-  part_is_bounded(
-    share_of(included[tax], item),
-    net_due(earlier, item, line.price, price_back(line)),
-    net_of(earlier, item, line.price),
-  )
 }
 
 proof fn included_back_is_bounded(included: [IncludedTax], tax: Int, lines: [Line]) {
@@ -596,7 +577,6 @@ proof fn next_bare_rule(rules: [Rule], bare: [Rule], number: Int) {
     kept(rules, number + 1) == at + 1 and 0 <= at < bare.size and bare[at] == rules[number]
   }
 
-  prove rules == rules[..number] + rules[number..]
   prove bare
     == rules[..number].filter(rule => rule.action is not :included_tax(_))
       + rules[number..].filter(rule => rule.action is not :included_tax(_))
@@ -631,9 +611,7 @@ proof fn bare_rules_keep_up(items: [Item], rules: [Rule], bare: [Rule], done: In
 
   claim is_valid(items, bare, at)
 
-  if done == 0 {
-    prove order_total(items, bare, 0) == order_total(items, rules, 0)
-  } else {
+  if done > 0 {
     bare_rules_keep_up(items, rules, bare, done - 1)
     next_bare_rule(rules, bare, done - 1)
     if rules[done - 1].action is :included_tax(_) {
@@ -662,9 +640,4 @@ proof fn taxes_are_the_same(
   }
 
   claim others == taxes
-
-  names = tax_names(rules, rules.size)
-  prove every at, tax in taxes { names[at] == tax.name }
-  prove every at, tax in others { names[at] == tax.name }
-  prove every at, tax in taxes { others[at].shares == tax.shares }
 }

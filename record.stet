@@ -268,7 +268,6 @@ fn covered_sum(nets: [Cents], covers: [Bool]) -> Cents {
   var sum = 0
   for item, net in nets {
     invariant 0 <= sum <= nets[..item].sum()
-    invariant sum == range_list(0, item).sum(other => if covers[other] { nets[other] } else { 0 })
 
     if covers[item] { sum += net }
   }
@@ -377,7 +376,6 @@ fn included_portions(
     }
 
     share = tax.shares[item]
-    prove net_of(included, item, line.price) <= price - share
     proof due_follows_money(share, before, after, price)
     tax_before = if price == 0 { 0 } else { running_total(share, before, price) }
     tax_after = if price == 0 { 0 } else { running_total(share, after, price) }

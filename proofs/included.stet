@@ -103,10 +103,6 @@ proof fn before_any_turn(prices: [Cents], rules: [Rule]) {
   claim if not rules.any(rule => rule.action is :included_tax(_)) {
     turns_of(rules, rules.size).is_empty()
   }
-
-  if not rules.any(rule => rule.action is :included_tax(_)) {
-    prove every done in 0..=rules.size { turns_of(rules, done).is_empty() }
-  }
 }
 
 proof fn what_is_taken(prices: [Cents], turns: [Turn], nets: [Cents], included: [IncludedTax]) {
@@ -134,8 +130,6 @@ proof fn covered_sum_fits(prices: [Cents], covered: [Int], base: [Cents]) {
 
   positions_are_few(covered, prices.size)
   by_item_keeps_sum(covered, base, prices.size)
-  by_item_has_values(covered, base, prices.size)
-  prove every item, price in prices { by_item(covered, base, prices.size)[item] <= price }
 }
 
 // Whether `shares` splits this rate of the covered prices by largest remainders.
@@ -200,11 +194,6 @@ proof fn names_follow_the_turn(
   )
   claim are_the_included(after, prices, done + [turn])
 
-  names = included_names(done)
-  target = before.find_where(tax => tax.name == turn.name) else before.size
-  prove (done + [turn])[..done.size] == done
-  prove every at, tax in before { names[at] == tax.name }
-  prove names.has(turn.name) == (target < before.size)
   prove after.map(tax => tax.name) == included_names(done + [turn])
 }
 
@@ -219,13 +208,6 @@ proof fn item_gains_its_share(
   require has_included(before, after, name, covered, shares), 0 <= item < shares.size
   claim after.sum(tax => share_of(tax, item))
     == before.sum(tax => share_of(tax, item)) + shares[item]
-
-  target = before.find_where(tax => tax.name == name) else before.size
-  if target < before.size {
-    prove after == before.with_item_at(target, after[target])
-  } else {
-    prove after == before + [after[target]]
-  }
 }
 
 proof fn one_more_turn(
@@ -258,8 +240,6 @@ proof fn one_more_turn(
 
   prove (done + [turn])[..done.size] == done
   names_follow_the_turn(prices, done, turn, covered, earlier, included)
-  prove nets == nets_left(prices, done + [turn])
-  prove every item in 0..prices.size { covered.has(item) or all[item] == 0 }
   prove are_only_on_covered(included, prices.size)
   prove every item, price in prices {
     nets[item] + included.sum(tax => share_of(tax, item)) == price
