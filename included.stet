@@ -94,45 +94,79 @@ fn included_taxes(prices: [Cents], rules: [Rule], edit amounts: [Cents]) -> List
 
     if rule.action is :included_tax(tax) {
       _ = find_covered(rule.scope, prices.size, edit covered)
-      var per = gross_parts(tax) else panic("the rule was checked"), amount = 0
-      spec before = turns_of(rules, number)
-      proof what_is_taken(prices, before, nets, included)
-      for at, rate in tax.rates {
-        invariant per == divisor(tax, at)
-        invariant has_taken(prices, with_turns(before, tax, rule.scope, at), nets, included)
-        invariant amount
-          == amount_taken(prices, with_turns(before, tax, rule.scope, at))
-            - amount_taken(prices, before)
-        invariant 0 <= amount <= prices.sum() - nets.sum()
-
-        spec earlier_nets = nets
-        spec earlier = included
-        spec done = with_turns(before, tax, rule.scope, at)
-        proof one_more_rate(before, tax, rule.scope, at)
-        fraction = Rate { parts: rate.parts, per, rounding: tax.rounding }
-        spec turn = Turn {
-          name: rate.name,
-          rule: Rule { action: :percent_off(fraction), scope: rule.scope },
-        }
-
-        proof what_is_taken(prices, done, nets, included)
-        shares = shares_at(fraction, nets, covered)
-        proof shares_are_the_turns(nets, turn, covered, shares)
-        take_off(edit nets, covered, shares)
-        collect_included(edit included, rate.name, nets.size, covered, shares)
-        proof one_more_turn(
-          prices, done, turn, covered, shares, earlier_nets, nets, earlier, included,
-        )
-        amount += shares.sum()
-        per -= rate.parts
-      }
-
-      amounts[number] = amount
+      spec so_far = Progress { prices, turns: turns_of(rules, number), scope: rule.scope }
+      amounts[number] = take_rates(tax, covered, edit nets, edit included, proof_only(so_far))
     }
   }
 
   proof what_is_taken(prices, turns, nets, included)
   included
+}
+
+// Takes a rule's rates in turn, and returns what they come to.
+fn take_rates(
+  tax: IncludedRates,
+  covered: [Int],
+  edit nets: [Cents],
+  edit included: List<IncludedTax>,
+  so_far: ProofOnly<Progress>,
+) -> Cents {
+  spec after = with_turns(so_far.turns, tax, so_far.scope, tax.rates.size)
+
+  proved require is_ready(so_far, covered, nets, included) and divisor(tax, 0) <= Int.max_value()
+  claim has_taken(so_far.prices, after, nets, included)
+  claim result == amount_taken(so_far.prices, after) - amount_taken(so_far.prices, so_far.turns)
+  claim never panics
+
+  proof what_is_taken(so_far.prices, so_far.turns, nets, included)
+  var per = gross_parts(tax) else panic("the rule was checked"), amount = 0
+  for at, rate in tax.rates {
+    invariant per == divisor(tax, at) and 0 <= amount == (old nets).sum() - nets.sum()
+    invariant has_taken(
+      so_far.prices,
+      with_turns(so_far.turns, tax, so_far.scope, at),
+      nets,
+      included,
+    )
+
+    proof one_more_rate(so_far.turns, tax, so_far.scope, at)
+    spec now = Progress { ..so_far, turns: with_turns(so_far.turns, tax, so_far.scope, at) }
+    fraction = Rate { parts: rate.parts, per, rounding: tax.rounding }
+    amount += take_rate(rate.name, fraction, covered, edit nets, edit included, proof_only(now))
+    per -= rate.parts
+  }
+
+  proof what_is_taken(so_far.prices, after, nets, included)
+  amount
+}
+
+// Moves that fraction of the covered nets to the tax of this name, and returns what it comes to.
+fn take_rate(
+  name: Text,
+  fraction: Rate,
+  covered: [Int],
+  edit nets: [Cents],
+  edit included: List<IncludedTax>,
+  so_far: ProofOnly<Progress>,
+) -> Cents {
+  spec turn = Turn { name, rule: Rule { action: :percent_off(fraction), scope: so_far.scope } }
+
+  proved require is_ready(so_far, covered, nets, included) and fraction.parts <= fraction.per
+  claim has_taken(so_far.prices, so_far.turns + [turn], nets, included)
+  claim result == (old nets).sum() - nets.sum()
+  claim never panics
+
+  spec earlier_nets = nets
+  spec earlier = included
+  proof what_is_taken(so_far.prices, so_far.turns, nets, included)
+  shares = shares_at(fraction, nets, covered)
+  proof shares_are_the_turns(nets, turn, covered, shares)
+  take_off(edit nets, covered, shares)
+  collect_included(edit included, name, nets.size, covered, shares)
+  proof one_more_turn(
+    so_far.prices, so_far.turns, turn, covered, shares, earlier_nets, nets, earlier, included,
+  )
+  shares.sum()
 }
 
 // Returns each covered item's share of a rate that's at most 100%.

@@ -75,6 +75,15 @@ spec fn has_taken(prices: [Cents], turns: [Turn], nets: [Cents], included: [Incl
     }
 }
 
+// The order's final prices, the turns that have been taken, and the scope of the next.
+spec data Progress { prices: List<Cents>, turns: List<Turn>, scope: Scope }
+
+spec fn is_ready(so_far: Progress, covered: [Int], nets: [Cents], included: [IncludedTax]) -> Bool {
+  so_far.prices.sum() <= Int.max_value()
+    and has_taken(so_far.prices, so_far.turns, nets, included)
+    and lists_scope(covered, so_far.scope, so_far.prices.size)
+}
+
 spec fn are_only_on_covered(included: [IncludedTax], item_count: Int) -> Bool {
   every tax in included {
     tax.shares.size == item_count
