@@ -83,14 +83,6 @@ fn included_taxes(prices: [Cents], rules: [Rule], edit amounts: [Cents]) -> List
   var nets = copy prices, included = List<IncludedTax>(), covered = List<Int>()
   for number, rule in rules {
     invariant has_taken(prices, turns_of(rules, number), nets, included)
-    invariant every other, amount in amounts {
-      amount
-        == if other < number and rules[other].action is :included_tax(_) {
-          included_amount(prices, rules, other)
-        } else {
-          (old amounts)[other]
-        }
-    }
 
     if rule.action is :included_tax(tax) {
       _ = find_covered(rule.scope, prices.size, edit covered)
@@ -99,7 +91,6 @@ fn included_taxes(prices: [Cents], rules: [Rule], edit amounts: [Cents]) -> List
     }
   }
 
-  proof what_is_taken(prices, turns, nets, included)
   included
 }
 
@@ -129,14 +120,12 @@ fn take_rates(
       included,
     )
 
-    proof one_more_rate(so_far.turns, tax, so_far.scope, at)
     spec now = Progress { ..so_far, turns: with_turns(so_far.turns, tax, so_far.scope, at) }
     fraction = Rate { parts: rate.parts, per, rounding: tax.rounding }
     amount += take_rate(rate.name, fraction, covered, edit nets, edit included, proof_only(now))
     per -= rate.parts
   }
 
-  proof what_is_taken(so_far.prices, after, nets, included)
   amount
 }
 

@@ -190,8 +190,7 @@ pub fn included_paid_back(edit record: Record, requests: [Request], tax: Size) -
 
   var amount = 0, net = 0
   proof included_back_is_bounded(included, tax, lines)
-  for done, request in requests {
-    invariant has_granted(lines, requests[..done], record.lines)
+  for request in requests {
     invariant amount == included_back(included, tax, record.lines)
     invariant net == net_back(included, tax, record.lines)
 

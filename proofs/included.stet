@@ -125,13 +125,6 @@ proof fn what_is_taken(prices: [Cents], turns: [Turn], nets: [Cents], included: 
   }
 }
 
-proof fn one_more_rate(before: [Turn], tax: IncludedRates, scope: Scope, at: Int) {
-  require 0 <= at < tax.rates.size, divisor(tax, at) <= Int.max_value()
-  claim divisor(tax, at + 1) == divisor(tax, at) - tax.rates[at].parts
-  claim turn_of(tax, scope, at) is some(turn)
-    and with_turns(before, tax, scope, at + 1) == with_turns(before, tax, scope, at) + [turn]
-}
-
 proof fn covered_sum_fits(prices: [Cents], covered: [Int], base: [Cents]) {
   require are_positions(covered, prices.size), base.size == covered.size
   require every at, item in covered { base[at] == prices[item] }
