@@ -30,18 +30,6 @@ None. The owner has settled the earlier ones as the package behaves.
   in turn. Within a rule, a missing item comes before the rest.
 - A refund of a missing item is refused for that, whatever its quantity.
 - Two taxes are one only if their names are the same byte for byte, so "State" isn't "state".
-- Shares are rounded after each rule, so an item can drift by up to a cent for each.
-- A discount doesn't lower an added tax that came before it, and added taxes aren't taxed.
-- Included taxes come out of the final prices, wherever their rules stand. They lower no price.
-- An included rule's rates are taken in turn, and each is rounded once. An item's exact share is
-  what the earlier rates left of it, times the rate's parts, over the denominator plus the parts of
-  that rate and the later ones. The rule comes to the sum of its rates' amounts.
-- Included rates with one name are one tax, kept apart from an added tax of that name.
-- An included rule is refused if it has no rate, then if its denominator and parts together pass
-  2^63 - 1, and then if it covers an item that an earlier included rule covers.
-- The net that an included tax is charged on counts just the items that its name covers, even at 0%.
-  An item counts once, even if two rates of its rule have that name.
 - An item is covered even if it's free or its rate is 0%, so a second included rule on it is refused.
-- In a refund, an item's first included tax comes back in proportion to the price refunded so far,
-  rounded half up. Each later one does the same with what the earlier ones leave.
-- A record with no included tax is saved as the same bytes as before there were any.
+- An item counts once in the net that a tax is charged on, even if two of its rates have that name.
+- An included tax is listed even if its rule covers no items, as 0 on 0.

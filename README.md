@@ -44,6 +44,10 @@ Keep the bytes where customers can't change them, and not on a receipt. The chec
 accidents, but anyone can edit a record and work out a new one. Only `to_bytes` adds it: a `Record`
 that you save by `bytes.encode`, or inside a type of your own, has none.
 
+`to_bytes` writes a record with no included tax just as releases before included tax did, so they
+can load it. They refuse a record that has some, and any that this release saves by `bytes.encode`.
+This release loads all of theirs.
+
 ## Rules
 Rules apply in order, each to the whole-cent prices that the ones before it left. A rule covers
 every item, or `:only` those at some positions, with all of each one's quantity.
@@ -54,20 +58,58 @@ every item, or `:only` those at some positions, with all of each one's quantity.
 | `:percent_off(rate)` | Takes off that fraction. More than 100% is refused. |
 | `:bundle_price(cents)` | Brings them down to that price together. It never raises a price. |
 | `:tax(name, rate)` | Collects that fraction on top. Rules with one name add up to one tax. |
+| `:included_tax(rates)` | Finds the tax that their final prices include, and changes no price. See below. |
 
 A rate's amount is rounded once for the rule, half up unless its `rounding` says otherwise. Each
 item then gets its exact share rounded down, and the leftover cents go to the largest remainders.
 Rules with one name are still rounded apart, so list all of a rate's items in one rule. A 5% tax on
 ten $1.10 items is 55¢ as one rule, and 60¢ as ten.
 
+Shares are rounded after each rule, so an item can drift up to a cent for each. Ten 1¢ coupons on a
+$6 and a $4 item all fall on the first, where one 10¢ coupon is split 6 and 4. A discount doesn't
+lower an added tax that came before it, and added taxes aren't taxed.
+
+## Taxes that the price includes
+```stet
+import shop/refunds { IncludedRate, IncludedRates, Item, Rule }
+
+fn main() {
+  vat = IncludedRates { rates: [IncludedRate { name: "VAT", parts: 20 }] }  // 20 per 100 of the net
+  colas = Item { price: 198, quantity: 2 }
+  var record = refunds.allocate([colas], [Rule { action: :included_tax(vat) }]).record
+
+  refund = record.refund(0, 1)
+  tax = refund.included[0]
+  Console.print("{refund.total()} cents, with VAT of {tax.amount} on {tax.net}")  // 99, 17 and 82
+}
+```
+
+Included taxes come out of the final prices, after every discount, wherever their rules stand.
+Discounts and added taxes see the whole price. An item may be in only one included rule, so list
+all of its rates there, such as India's central and state GST. They share one `per` and `rounding`.
+
+The rates are taken in turn. An item's exact share is what the earlier rates left of its price,
+times the rate's parts, over `per` plus the parts of that rate and the later ones. So 20% is 20/120
+of the price, and 9% with 9% is 9/118 of it, then 9/109 of the rest. Each rate's amount is rounded
+once and spread like any rule's, and the rule comes to their sum. Rates with one name add up to one
+included tax, which is kept apart from an added tax of that name.
+
+An item's net is its price less all of its included taxes. The net that a tax is charged on counts
+just the items that its name covers, even at 0%.
+
+In a refund, included tax follows the money. What has come back of an item's first included tax is
+in proportion to the price refunded so far, rounded half up. Each later one, in the record's order,
+does the same with what the earlier ones leave of the price and of the refunds.
+
 ## Calls
 | Call | What it returns |
 |-|-|
-| `allocate(items, rules)` | The `record`, and `rule_amounts`, which is what each rule came to. It fails if a rule names a missing item or takes off over 100%, or if the total passes 2^63 - 1 cents. |
-| `record.paid()` | What the order cost: its `price`, its `taxes` in the order of `record.taxes`, and their `total()`. |
+| `allocate(items, rules)` | The `record`, and `rule_amounts`, which is what each rule came to. It fails if a rule names a missing item or takes off over 100%, or if the total passes 2^63 - 1 cents. It also fails if an included rule has no rate, has a `per` and parts that together pass 2^63 - 1, or covers an item that an earlier one covers, and those count in that order. |
+| `record.paid()` | What the order cost: its `price`, its added `taxes` in the order of `record.taxes`, and their `total()`. Also the price's `net()`, and in `included`, each included tax's `amount` and the `net` that it's charged on, in the order of `record.included`. |
 | `record.refund(item, quantity)` | The same amounts, for a return. It fails if there's no such item, or the quantity is negative or more than remains. |
 | `record.quote(item, quantity)` | What that refund would be, without making it. |
-| `record.lines`, `record.taxes` | Each item's final price and `remaining()` quantity, and each tax's name and shares. |
+| `record.lines`, `record.taxes` | Each item's final price and `remaining()` quantity, and each added tax's name and shares. |
+| `record.included` | Each included tax's name and shares, and which items it `covers`, in the order that they were first named. |
 | `record.to_bytes()`, `Record.from_bytes(saved)` | The record as bytes with a checksum, and back. Loading fails if they're damaged. |
 
 A negative amount or rate, or an item's `quantity` or a rate's `per` under 1, panics where the value
@@ -75,42 +117,51 @@ is built. Test outside input first, as with `refunds.Cents.of(n)` and `refunds.P
 
 ## What's proved
 Of `allocate`, for any items and rules:
-- It accepts an order exactly when no rule names a missing item or takes off over 100%, and the total
-  fits in 2^63 - 1 cents at the start and after each rule. The reason for a refusal is true, and is
-  the order's first fault.
-- Each rule comes to the amount that the table above gives, at the prices that the earlier rules
-  left. All of that amount goes to the items that the rule covers, and none to any other.
-- Each item's share of a rule is less than a cent from its exact value. Leftover cents go to the
-  largest exact remainders, and a tie goes to the earlier item.
+- It accepts an order exactly when no rule has a fault that's listed under Calls, and the total fits
+  in 2^63 - 1 cents at the start and after each rule. The reason for a refusal is true, and is the
+  order's first fault.
+- Each discount and added tax comes to the amount that the table above gives, at the prices that the
+  earlier rules left. Each included rate comes to its fraction of what the earlier rates left of the
+  final prices. All of an amount goes to the items that the rule covers, and none to any other.
+- Each item's share of a discount, an added tax's rule or an included rate is less than a cent from
+  its exact value. Leftover cents go to the largest exact remainders, and a tie goes to the earlier
+  item.
 - In the record, each price is the item's own less its shares of the discounts. None has gone up,
-  and none is below zero. There's one tax for each name, which has just the shares of that name's
-  rules.
+  and none is below zero. There's one added tax for each name, which has just the shares of that
+  name's rules, and one included tax, which has just the shares and items of that name's rates.
+- An accepted order has the same prices and added taxes without its included rules. So an included
+  tax never changes what the customer pays or gets back.
 - It always finishes, and never panics.
 
 Of a record:
 - Ask a new record for each item's whole quantity, in any order and portions, and the refunds come
-  to exactly the price, each tax and the `total()` that were paid. No series of requests gets more.
+  to exactly the price, each added tax and the `total()` that were paid, and to exactly each included
+  tax and the net that it was charged on. No series of requests gets more.
 - A refund succeeds exactly when that much of the item remains. It's never negative, always finishes
   and never panics. One that's refused changes nothing, and its reason is true.
-- The `total()` of a payment or a refund is its price plus all its taxes, and never overflows.
-- What has been refunded of an item's price, and of each of its taxes, is always within half a cent
-  of the exact proportion.
+- The `total()` of a payment or a refund is its price plus all its added taxes, and never overflows.
+- In every payment and refund, the `net()` and the included taxes add up to exactly the price, and
+  none is negative. Each included tax, and the net that it's charged on, is as described above.
+- What has been refunded of an item's price, and of each of its added taxes, is always within half a
+  cent of the exact proportion.
 - A saved record loads as the same record. `from_bytes` refuses any bytes whose checksum doesn't
   match, and never panics.
 
 **Where the proofs stop.** The claims on `allocate` take their meaning from pricing.stet and
-fair.stet, so read those against your own rules. The proofs assume std's claims, and that memory
-doesn't run out. They follow one copy of a record, and can't stop a caller from refunding from an
-old one. Your program's `stet prove` repeats a few of them, which took about 10 s the first time.
+fair.stet, and those on a refund from the definitions in record.stet, so read those against your own
+rules. The proofs assume std's claims, and that memory doesn't run out. They follow one copy of a
+record, and can't stop a caller from refunding from an old one. Your program's `stet prove` repeats
+a few of them, which took about 10 s the first time.
 
 **Checked on every call.** The smallest remainder that wins a cent is found by a search that isn't
 proved. If its answer fails a check, a proved sort finds the right one, so a mistake there could only
 cost time. The ranges of the items, rates and amounts that you build are checked too, and `total()`
-panics on an `Amounts` of your own that overflows.
+panics on an `Amounts` of your own that overflows, as `net()` does if it would be negative.
 
 **Only tested.** The errors' messages, the defaults (such as rounding half up), that the checksum
-notices damage, that the saved form doesn't change, and that a million items are priced in good
-time. The tests also compare whole orders, and their refusals, with a plain version in plain.tests.
+notices damage, that the saved forms don't change, that older records load, and that a million items
+are priced in good time. The tests also compare whole orders, and their refusals, with a plain
+version in plain.tests.
 
 ## Speed
 These are from bench/main.stet, on one core of a Xeon, with six rules of which three are taxes.
@@ -122,6 +173,10 @@ Build it with `stet build bench/main.stet -o tmp/bench`.
 | 100 | 5.1 µs | 41 ns | 1.1 µs | 2.2 µs | 819 bytes |
 | 1,000,000 | 112 ms | 42 ns | 15 ms | 33 ms | 7.8 MB |
 
-A rule takes time in proportion to the items that it covers, as long as the order has few tax names.
-A record holds a number for every item under every name, so 10,000 items that each have their own
-take 212 MB. A tax rule also searches the names before it, so 100,000 names take 5 s.
+Adding an included rule with two rates on every item about doubles the times, and adds 4 bytes an
+item to the record.
+
+A rule, or each rate of an included one, takes time in proportion to the items that it covers, as
+long as the order has few tax names. A record holds a number for every item under every name, so
+10,000 items that each have their own take 212 MB. A tax rule also searches the names before it, so
+100,000 names take 5 s.
