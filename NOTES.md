@@ -1,12 +1,23 @@
 # Notes
 
 ## Open questions
-None. The owner has settled the earlier ones as the package behaves.
+**May a refund's cash go to the farther step, so that the refunds add up?** The cash ticket rounds
+each refund to the nearest step, and that can't always be done without breaking rules 1 and 2 below.
+With a step of 5, two items at 103 cost 205 in cash, and would refund 105 twice. Two at 102 also
+cost 205, and would refund 100 twice. Ten sweets at 3 cost 30, and would refund 50.
+
+The ticket doesn't name those rules, so they're kept. A refund goes to the nearest step, unless the
+rest of the order could then no longer come back for exactly the cash that's left, with each refund
+less than a step from its total. Only then does it go to the other step beside its total. So the
+second item refunds 100 in the first order, and 105 in the second. The ticket's cases and its two
+must-holds are met as written. If the owner wants the nearest step even there, rules 1 and 2 have to
+leave out cash.
 
 ## What must always hold
 1. When everything has come back, in any order or portions, the customer has had exactly what they
-   paid, and exactly each tax that was collected.
-2. Nobody is refunded for more than they bought, and no refund takes money from them.
+   paid, both as a total and in cash, and exactly each tax that was collected.
+2. Nobody is refunded for more than they bought, or more cash than they paid, and no refund takes
+   money from them.
 3. No item's price goes below zero.
 4. A discount or a tax is spread in full over the items that it covers, and touches no others.
 5. Leftover cents go to the largest exact remainders, and a tie goes to the earlier item.
@@ -16,6 +27,8 @@ None. The owner has settled the earlier ones as the package behaves.
    is negative.
 9. Refunding everything, in any order or portions, returns exactly each included tax and the net
    that it was charged on.
+10. Every cash amount is a whole number of steps, and is less than a step from its total.
+11. A cash step changes no price, tax, net or total.
 
 ## Other rules
 - Returning a quantity of 0 is allowed, and pays nothing.
@@ -33,3 +46,5 @@ None. The owner has settled the earlier ones as the package behaves.
 - An item is covered even if it's free or its rate is 0%, so a second included rule on it is refused.
 - An item counts once in the net that a tax is charged on, even if two of its rates have that name.
 - An included tax is listed even if its rule covers no items, as 0 on 0.
+- Only the final total is rounded to cash, so an order isn't refused for the cash that it would have
+  come to before a later discount.
