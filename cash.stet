@@ -8,6 +8,20 @@ import ./ratio { Cents, NonNegative, Positive }
 // step, so all of the cash can be paid back as long as there are no more steps than items.
 pub data Leeway { spare: NonNegative = 0, uneven: NonNegative = 0 } where spare <= uneven
 
+// The whole number of steps that's nearest to a total, in cents. Halfway goes up.
+pub spec fn nearest_cash(total: Int, step: Positive) -> Int {
+  (2 * total + step) / (2 * step) * step
+}
+
+pub spec fn uneven_count(totals: [Int], step: Positive) -> Int {
+  totals.count(total => total % step != 0)
+}
+
+// The cash that's left to pay back, when these totals remain of the items.
+pub spec fn cash_left(leeway: Leeway, totals: [Int], step: Positive) -> Int {
+  (totals.sum(total => total / step) + leeway.spare) * step
+}
+
 // Returns what to add to a total to reach the nearest step. Halfway goes up.
 pub fn nearest_rounding(total: Cents, step: Positive) -> Int {
   over = total % step

@@ -4,6 +4,7 @@ part proofs/record
 
 import bytes { Bytes }
 import crc
+import ./cash { Leeway, cash_left, leeway_of, nearest_cash, nearest_rounding, uneven_count }
 import ./ratio { Cents, Positive }
 
 // One item. `price` is for its whole quantity, after discounts and before added taxes.
@@ -18,7 +19,13 @@ pub data Tax { name: Text, shares: List<Cents> }
 pub data IncludedTax { name: Text, shares: List<Cents>, covers: List<Bool> }
 
 // Money that was paid or refunded. `taxes` and `included` follow the record's lists of those names.
-pub data Amounts { price: Cents, taxes: List<Cents>, included: List<IncludedAmount> = [] }
+// `cash_rounding` is the cash less the total, and may be negative.
+pub data Amounts {
+  price: Cents,
+  taxes: List<Cents>,
+  included: List<IncludedAmount> = [],
+  cash_rounding: Int = 0,
+}
 
 // How much of a price is one included tax, and the net of the items that it's charged on.
 pub data IncludedAmount { amount: Cents, net: Cents }
@@ -27,25 +34,42 @@ pub type Record {
   pub readonly lines: List<Line>,
   pub readonly taxes: List<Tax>,
   pub readonly included: List<IncludedTax> = [],
+  pub readonly cash_step: Positive = 1,
+  leeway: Leeway = Leeway {},
 }
   claim every tax in @taxes { tax.shares.size == @lines.size }
   claim @lines.sum(line => line.price) + @taxes.sum(tax => tax.shares.sum()) <= Int.max_value()
   // allow(slow-guard): the sizes are tested first, so the loops read each saved share only twice.
   claim are_within_prices(@included, @lines)
+  claim if @cash_step == 1 {
+    @leeway.uneven == 0
+  } else {
+    is_possible(@leeway, @lines, @taxes, @cash_step)
+  }
 
 pub Record is Equal
 pub Record is Bytes
 
-// How a record with no included tax is saved. Releases from before included tax can load it, which
-// they couldn't if it had a third field, even an empty one.
+// How a record with no included tax and a cash step of 1 is saved. Releases from before included
+// tax can load it, which they couldn't if it had a third field, even an empty one.
 type ShortRecord { lines: List<Line>, taxes: List<Tax> }
   claim every tax in @taxes { tax.shares.size == @lines.size }
   claim @lines.sum(line => line.price) + @taxes.sum(tax => tax.shares.sum()) <= Int.max_value()
 
 ShortRecord is Bytes
 
-// In Stet's binary format, this starts a record that has two fields.
+// How any other record with a cash step of 1 is saved, for the releases from before cash steps.
+type SteplessRecord { lines: List<Line>, taxes: List<Tax>, included: List<IncludedTax> }
+  claim every tax in @taxes { tax.shares.size == @lines.size }
+  claim @lines.sum(line => line.price) + @taxes.sum(tax => tax.shares.sum()) <= Int.max_value()
+  // allow(slow-guard): the sizes are tested first, so the loops read each saved share only twice.
+  claim are_within_prices(@included, @lines)
+
+SteplessRecord is Bytes
+
+// In Stet's binary format, these start a record that has two fields, and one that has three.
 const short_record_start: u8 = 0x82
+const stepless_record_start: u8 = 0x83
 
 pub type RefundError = no_such_item(Int) | negative_quantity(Int) | too_many(Int)
 
@@ -75,6 +99,13 @@ pub fn Amounts.total(self) -> Cents {
   claim result == @price + @taxes.sum()
 
   @price + @taxes.sum()
+}
+
+// Returns what the customer really hands over or gets back, which is a whole number of cash steps.
+pub fn Amounts.cash(self) -> Cents {
+  claim result - @cash_rounding == @price + @taxes.sum()
+
+  @total() + @cash_rounding
 }
 
 // Returns the price less its included taxes.
@@ -175,6 +206,30 @@ pub spec fn are_newly_due(
     }
 }
 
+// What hasn't been refunded yet of an item's price and added taxes.
+pub spec fn total_left(taxes: [Tax], item: Int, line: Line) -> Int {
+  amount_left(line.price, line) + taxes.sum(tax => amount_left(tax.shares.get(item) else 0, line))
+}
+
+spec fn amount_left(amount: Int, line: Line) -> Int {
+  amount - due(amount, line.returned, line.quantity)
+}
+
+// Whether the leeway counts the uneven items, and leaves no more cash to pay back than was paid. It
+// leaves all of that until something has come back.
+spec fn is_leeway_of(leeway: Leeway, lines: [Line], taxes: [Tax], step: Positive) -> Bool {
+  totals = totals_left(lines, taxes)
+  paid = nearest_cash(lines.sum(line => line.price) + taxes.sum(tax => tax.shares.sum()), step)
+  left = cash_left(leeway, totals, step)
+  leeway.uneven == uneven_count(totals, step)
+    and left <= paid <= Int.max_value()
+    and (left == paid or any line in lines { line.returned > 0 })
+}
+
+pub spec fn totals_left(lines: [Line], taxes: [Tax]) -> [Int] {
+  range_list(0, lines.size).map(item => total_left(taxes, item, lines[item]))
+}
+
 // Whether `reason` says what's wrong with a request. A missing item comes before a bad quantity.
 pub spec fn is_true_reason(reason: RefundError, lines: [Line], item: Int, quantity: Int) -> Bool {
   has_item = 0 <= item < lines.size
@@ -185,17 +240,43 @@ pub spec fn is_true_reason(reason: RefundError, lines: [Line], item: Int, quanti
   }
 }
 
+// The same test as `is_leeway_of`, in a form that a record's reader can run.
+fn is_possible(leeway: Leeway, lines: [Line], taxes: [Tax], step: Positive) -> Bool {
+  proved require every tax in taxes { tax.shares.size == lines.size }
+  proved require lines.sum(line => line.price) + taxes.sum(tax => tax.shares.sum())
+    <= Int.max_value()
+  claim result == is_leeway_of(leeway, lines, taxes, step)
+  claim never panics
+
+  total = lines.sum(line => line.price) + taxes.sum(tax => tax.shares.sum())
+  paid = total.checked_add(nearest_rounding(total, step)) else return false
+
+  var spare = paid / step, uneven = 0
+  for item, line in lines {
+    left = unrefunded(taxes, item, line)
+    spare -= left / step
+    uneven += Int(left % step != 0)
+  }
+
+  leeway.uneven == uneven
+    and leeway.spare <= spare
+    and (leeway.spare == spare or lines.any(line => line.returned > 0))
+}
+
 internal fn record_of(
   take lines: List<Line>,
   take taxes: List<Tax>,
   take included: List<IncludedTax> = [],
+  cash_step: Positive = 1,
 ) -> Record {
   require every tax in taxes { tax.shares.size == lines.size }
   proved require lines.sum(line => line.price) + taxes.sum(tax => tax.shares.sum())
     <= Int.max_value()
   proved require are_within_prices(included, lines)
 
-  Record { lines, taxes, included }
+  if cash_step == 1 { return Record { lines, taxes, included } }
+  totals = List.filled_by(lines.size, item => unrefunded(taxes, item, lines[item]))
+  Record { lines, taxes, included, cash_step, leeway: leeway_of(totals, cash_step) }
 }
 
 // Returns what the customer paid for the order. Refunds don't change it.
@@ -206,11 +287,14 @@ pub fn Record.paid(self) -> Amounts {
   claim result.included.sum(tax => tax.amount) <= result.price
   claim never panics
 
-  Amounts {
+  var amounts = Amounts {
     price: @lines.sum(line => line.price),
     taxes: @taxes.map(tax => tax.shares.sum()),
     included: included_paid(@included, @lines),
   }
+
+  amounts.cash_rounding = nearest_rounding(amounts.total(), @cash_step)
+  amounts
 }
 
 fn included_paid(included: [IncludedTax], lines: [Line]) -> List<IncludedAmount> {
@@ -299,11 +383,14 @@ pub fn Record.quote(self, item: Int, quantity: Int) -> Amounts fails RefundError
   if quantity < 0 { fail :negative_quantity(quantity) }
   if quantity > line.remaining() { fail :too_many(line.remaining()) }
 
-  Amounts {
+  var amounts = Amounts {
     price: portion(line.price, line, quantity),
     taxes: @taxes.map(tax => portion(tax.shares[item], line, quantity)),
     included: included_portions(@included, item, line, quantity),
   }
+
+  if @cash_step > 1 { amounts.cash_rounding = @round_cash(item, amounts.total()).0 }
+  amounts
 }
 
 // Takes back `quantity` of the item at position `item`, and returns what to pay the customer.
@@ -325,8 +412,19 @@ pub fn Record.refund(edit self, item: Int, quantity: Int) -> Amounts fails Refun
   claim terminates
 
   amounts = @quote(item, quantity)
+  if @cash_step > 1 { @leeway = @round_cash(item, amounts.total()).1 }
   @lines[item].returned += quantity
   amounts
+}
+
+// Returns the cash rounding for a refund of `total` on an item, and the leeway after it.
+fn Record.round_cash(self, item: Size, total: Cents) -> (Int, Leeway) {
+  @leeway.round(total, unrefunded(@taxes, item, @lines[item]), @cash_step)
+}
+
+fn unrefunded(taxes: [Tax], item: Size, line: Line) -> Cents {
+  rest = line.remaining()
+  portion(line.price, line, rest) + taxes.sum(tax => portion(tax.shares[item], line, rest))
 }
 
 // Returns the part of `amount` that's due for the next `quantity` of a line. It's the running total
@@ -401,10 +499,12 @@ fn running_total(amount: Cents, returned: Int, quantity: Positive) -> Cents {
 // Returns the record in Stet's binary format, followed by a CRC-32C, lowest byte first. Without the
 // checksum, a flipped bit would usually still load, and refund the wrong amount.
 pub fn Record.to_bytes(self) -> List<u8> {
-  var saved = if @included.is_empty() {
+  var saved = if @cash_step > 1 {
+    bytes.encode(self)
+  } else if @included.is_empty() {
     bytes.encode(ShortRecord { lines: @lines, taxes: @taxes })
   } else {
-    bytes.encode(self)
+    bytes.encode(SteplessRecord { lines: @lines, taxes: @taxes, included: @included })
   }
 
   saved.put_le32(crc.crc32c(0, saved))
@@ -423,11 +523,17 @@ pub fn Record.from_bytes(saved: [u8]) -> Record fails Damaged {
   body = saved[..saved.size - 4]
   if saved.le32(body.size) != crc.crc32c(0, body) { fail Damaged {} }
 
-  // Record's own reader takes both forms, but a value is only proved to load as the type that saved
+  // Record's own reader takes every form, but a value is only proved to load as the type that saved
   // it.
   if body.first() == short_record_start {
     ShortRecord { lines, taxes } = bytes.try_decode<ShortRecord>(body) else fail Damaged {}
     return Record { lines, taxes }
+  }
+
+  if body.first() == stepless_record_start {
+    SteplessRecord { lines, taxes, included } = bytes.try_decode<SteplessRecord>(body)
+      else fail Damaged {}
+    return Record { lines, taxes, included }
   }
 
   bytes.try_decode<Record>(body) else fail Damaged {}

@@ -26,6 +26,12 @@ fn shopping() -> Record {
   )
 }
 
+// Two teas that come to 103 each with their tax, where the smallest coin is 5.
+fn teas() -> Record {
+  tea = Line { price: 100, quantity: 1 }
+  record_of([tea, tea], [Tax { name: "state", shares: [3, 3] }], cash_step: 5)
+}
+
 test "an item's refund is its price and its share of each tax" {
   var record = lunch()
   refund = record.refund(0, 1)
@@ -158,6 +164,29 @@ test "included taxes of any size come back as in the plain version" (
   expect_plain_included(price, shares, portions.map(grams => Int(grams)) + [1])
 }
 
+test "two refunds that are each nearest a higher step don't return more cash than was paid" {
+  var record = teas()
+  expect record.paid().cash() == 205 and record.quote(1, 1).cash() == 105
+  expect record.refund(0, 1) == Amounts { price: 100, taxes: [3], cash_rounding: 2 }
+  record = Record.from_bytes(record.to_bytes())
+  expect record.quote(1, 1).cash() == 100 and record.refund(1, 0).cash() == 0
+  expect record.refund(1, 1) == Amounts { price: 100, taxes: [3], cash_rounding: -3 }
+  expect record.paid() == teas().paid()
+}
+
+test "sweets that come back one at a time return exactly the cash that was paid" {
+  price = each(1, 2, 3, 4)
+  var record = record_of([Line { price: 100 * price, quantity: 100 }], [], cash_step: 5), back = 0
+  for _ in 0..100 { back += record.refund(0, 1).cash() }
+  expect back == 100 * price
+}
+
+test "a refund that's refused doesn't change the cash of the next" {
+  var record = teas()
+  expect record.refund(0, 2) fails :too_many(1)
+  expect record == teas()
+}
+
 test "a saved record remembers what has come back" {
   var record = lunch()
   _ = record.refund(1, 333)
@@ -182,13 +211,25 @@ test "the saved form with included taxes doesn't change" {
   expect codec.from_hex(saved) is some(found) and Record.from_bytes(found) == shopping()
 }
 
+test "the saved form with a cash step doesn't change" {
+  saved = "857e03dc360e4d62acd8c70582aa134f3a0201a102df30e9b945737461746542030360"
+    + "a2036e4e78a5aac418640001186400012b109481"
+  expect codec.hex(teas().to_bytes()) == saved
+  expect codec.from_hex(saved) is some(found) and Record.from_bytes(found) == teas()
+}
+
+test "a record that a caller encoded before cash steps still decodes" {
+  saved = shopping().to_bytes()
+  expect bytes.try_decode<Record>(saved[..saved.size - 4]) == shopping()
+}
+
 test "a record that a caller encoded before included tax still decodes" {
   saved = lunch().to_bytes()
   expect bytes.try_decode<Record>(saved[..saved.size - 4]) == lunch()
 }
 
 test "a record that's cut short, extended or changed in any bit is refused" {
-  saved = each(lunch(), shopping()).to_bytes()
+  saved = each(lunch(), shopping(), teas()).to_bytes()
   for size in 0..saved.size { expect Record.from_bytes(saved[..size]) fails Damaged {} }
   expect Record.from_bytes(saved + [0]) fails Damaged {}
   for bit in 0..8 * saved.size {
@@ -254,6 +295,45 @@ test "impossible included taxes are refused even with a good checksum" {
     forged_with([LooseIncluded { shares: [1], covers: [] }]),
     forged_with([LooseIncluded { shares: [1], covers: [true, true] }]),
     forged_with([LooseIncluded { shares: [1], covers: [false] }]),
+  )
+
+  expect Record.from_bytes(saved) fails Damaged {}
+}
+
+data LooseLeeway { spare: Int, uneven: Int }
+
+data CashLooseRecord is Bytes {
+  lines: List<LooseLine>,
+  taxes: List<LooseTax> = [],
+  included: List<LooseIncluded> = [],
+  cash_step: Int,
+  leeway: LooseLeeway,
+}
+
+fn forged_cash(line: LooseLine, cash_step: Int, spare: Int, uneven: Int) -> List<u8> {
+  leeway = LooseLeeway { spare, uneven }
+  body = bytes.encode(CashLooseRecord { lines: [line], cash_step, leeway })
+  body + crc.crc32c(0, body).le_bytes()
+}
+
+test "impossible cash is refused even with a good checksum" {
+  eight = LooseLine { price: 8 }
+  largest = LooseLine { price: Int.max_value() }
+  expect Record.from_bytes(forged_cash(eight, 5, 1, 1)).quote(0, 2).cash() == 10
+  expect Record.from_bytes(forged_cash(largest, 5, 0, 1)).paid().cash_rounding == -2
+
+  saved = each(
+    forged_cash(eight, 0, 0, 0),
+    forged_cash(eight, -5, 1, 1),
+    forged_cash(eight, 1, 1, 1),
+    forged_cash(eight, 5, 0, 1),
+    forged_cash(eight, 5, 1, 2),
+    forged_cash(LooseLine { ..eight, returned: 1 }, 5, -1, 1),
+    forged_cash(LooseLine { ..eight, returned: 1 }, 5, 2, 1),
+    forged_cash(LooseLine { ..eight, returned: 1 }, 5, 0, 0),
+    forged_cash(LooseLine { ..eight, returned: 2 }, 5, 1, 1),
+    forged_cash(LooseLine { price: 2, returned: 1 }, 5, 1, 1),
+    forged_cash(largest, 10, 1, 1),
   )
 
   expect Record.from_bytes(saved) fails Damaged {}
