@@ -28,6 +28,11 @@ pub fn nearest_rounding(total: Cents, step: Positive) -> Int {
   if over >= step - over { step - over } else { -over }
 }
 
+// Returns the cash to charge for a total, or none if that's too large for an Int.
+pub fn cash_for(total: Cents, step: Positive) -> Int? {
+  total.checked_add(nearest_rounding(total, step))
+}
+
 // Returns the leeway of a new order, whose items come to these totals.
 pub fn leeway_of(totals: [Cents], step: Positive) -> Leeway {
   over = totals.sum(total => total % step)

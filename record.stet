@@ -4,7 +4,9 @@ part proofs/record
 
 import bytes { Bytes }
 import crc
-import ./cash { Leeway, cash_left, leeway_of, nearest_cash, nearest_rounding, uneven_count }
+import ./cash {
+  Leeway, cash_for, cash_left, leeway_of, nearest_cash, nearest_rounding, uneven_count,
+}
 import ./ratio { Cents, Positive }
 
 // One item. `price` is for its whole quantity, after discounts and before added taxes.
@@ -249,7 +251,7 @@ fn is_possible(leeway: Leeway, lines: [Line], taxes: [Tax], step: Positive) -> B
   claim never panics
 
   total = lines.sum(line => line.price) + taxes.sum(tax => tax.shares.sum())
-  paid = total.checked_add(nearest_rounding(total, step)) else return false
+  paid = cash_for(total, step) else return false
 
   var spare = paid / step, uneven = 0
   for item, line in lines {

@@ -5,6 +5,7 @@ pub module
 
 part included, proofs/included, proofs/refunds
 
+import ./cash { cash_for }
 import ./fair { Fraction, is_fair, is_within_a_cent, outranks, remainder_of, whole_cents }
 import ./pricing {
   Turn, amount_of, amount_taken, are_taken_fairly, are_the_included, are_the_taxes, covered_prices,
@@ -89,8 +90,10 @@ OrderError is Shown {
   }
 }
 
-// Applies the rules to the items, one after another. pricing.stet defines the claims' terms.
-pub fn allocate(items: [Item], rules: [Rule]) -> Allocation fails OrderError {
+// Applies the rules to the items, one after another. `cash_step` is the smallest coin, in cents.
+// pricing.stet and cash.stet define the claims' terms.
+pub fn allocate(items: [Item], rules: [Rule], cash_step: Positive = 1) -> Allocation
+    fails OrderError {
   spec final = prices_left(items, rules, rules.size)
   spec turns = turns_of(rules, rules.size)
 
@@ -246,6 +249,8 @@ pub fn allocate(items: [Item], rules: [Rule]) -> Allocation fails OrderError {
     }
   }
 
+  if cash_for(total, cash_step) is none { fail :too_large }
+
   spec provisional = rule_amounts
   proof valid_rules_are_checked(items, rules)
   included = included_taxes(prices, rules, edit rule_amounts)
@@ -253,7 +258,7 @@ pub fn allocate(items: [Item], rules: [Rule]) -> Allocation fails OrderError {
   lines = List.filled_by(items.size, at => Line { price: prices[at], quantity: items[at].quantity })
   prove lines.sum(line => line.price) == prices.sum()
   proof lines_hold_included(included, prices, lines)
-  Allocation { record: record_of(lines, taxes, included), rule_amounts }
+  Allocation { record: record_of(lines, taxes, included, cash_step), rule_amounts }
 }
 
 // Lists the scope's items once each, in the order of the items, since that's what settles a tie.
