@@ -3,7 +3,8 @@
 import random { Rng }
 import ./plain
 import ./refunds {
-  Action, Amounts, Damaged, IncludedRate, IncludedRates, Item, Rate, Record, Rule, Scope, allocate,
+  Action, Amounts, Damaged, IncludedRate, IncludedRates, Item, Positive, Rate, Record, Rule, Scope,
+  allocate,
 }
 
 const tax_names: List<Text> = ["state", "State", "state_liquor", "upstate", ""]
@@ -58,15 +59,18 @@ fn random_scope(edit rng: Rng, item_count: Size) -> Scope {
   :only(List.filled_by(rng.below(item_count + 1), _ => rng.below(item_count)))
 }
 
+fn random_step(edit rng: Rng) -> Positive { 1 + rng.below([1, 10, 100, 1 << 54][rng.below(4)]) }
+
 // Expects the plain version's prices and taxes, or else its reason for refusing the order. Returns
 // whether the order was accepted.
-fn expect_plain_outcome(items: [Item], rules: [Rule]) -> Bool {
-  expected = plain.allocate(items, rules) catch reason {
-    expect allocate(items, rules) fails found and found == reason
+fn expect_plain_outcome(items: [Item], rules: [Rule], step: Positive) -> Bool {
+  expected = plain.allocate(items, rules, step) catch reason {
+    expect allocate(items, rules, step) fails found and found == reason
     return false
   }
 
-  allocation = allocate(items, rules)
+  allocation = allocate(items, rules, step)
+  expect allocation.record.cash_step == step and allocation.record.paid().cash() == expected.cash
   expect allocation.rule_amounts == expected.rule_amounts
   expect allocation.record.lines.map(line => line.price) == expected.prices
   expect allocation.record.taxes.map(tax => tax.name) == expected.taxes.keys()
@@ -90,14 +94,15 @@ test "an order is priced as the plain version prices it" (seed: u64) {
   var rng = random.new(seed)
   for _ in 0..20 {
     (items, rules) = random_order(edit rng)
-    expect expect_plain_outcome(items, rules)
+    expect expect_plain_outcome(items, rules, random_step(edit rng))
   }
 }
 
 test "refunding everything, in any order or portions, returns what the receipt says" (seed: u64) {
   var rng = random.new(seed)
   (items, rules) = random_order(edit rng)
-  allocation = allocate(items, rules)
+  step = random_step(edit rng)
+  allocation = allocate(items, rules, step)
 
   var price_owed = items.sum(item => item.price), taxes_owed = Map<Text, Int>()
   var included_owed = 0
@@ -118,9 +123,19 @@ test "refunding everything, in any order or portions, returns what the receipt s
 
   var sale = allocation.record, open = List.filled_by(items.size, item => item)
   var remaining = items.map(item => Int(item.quantity))
+  var cash_owed = Int(paid.cash())
+  var totals_owed = List.filled_by(items.size, item => sale.quote(item, remaining[item]).total())
   while rng.choice(open) is some(item) {
     quantity = 1 + rng.below(remaining[item])
+    quoted = sale.quote(item, quantity)
     refund = sale.refund(item, quantity)
+    expect refund == quoted
+
+    totals_owed[item] -= refund.total()
+    expect refund.cash() == plain.cash_back(refund.total(), cash_owed, totals_owed, step)
+    expect refund.cash() % step == 0 and refund.cash_rounding.abs() < step
+    cash_owed -= refund.cash()
+
     price_owed -= refund.price
     for at, cents in refund.taxes { taxes_owed.get_or_insert(sale.taxes[at].name, 0) -= cents }
     net_owed -= refund.net()
@@ -134,7 +149,7 @@ test "refunding everything, in any order or portions, returns what the receipt s
     open.retain(other => remaining[other] > 0)
   }
 
-  expect price_owed == 0 and taxes_owed.all((_, cents) => cents == 0)
+  expect price_owed == 0 and cash_owed == 0 and taxes_owed.all((_, cents) => cents == 0)
   expect net_owed == 0 and (amounts_owed + nets_owed).all(cents => cents == 0)
   for item in 0..items.size { expect sale.refund(item, 1) fails :too_many(0) }
 }
@@ -153,11 +168,29 @@ test "an order pays and refunds the same without its included rules" (seed: u64)
   }
 }
 
+test "a cash step changes nothing but the cash, which is nearest in any first refund" (seed: u64) {
+  var rng = random.new(seed)
+  (items, rules) = random_order(edit rng)
+  step = random_step(edit rng)
+  new = allocate(items, rules, step).record
+  var sale = copy new, bare = allocate(items, rules).record
+  expect Amounts { ..sale.paid(), cash_rounding: 0 } == bare.paid()
+  for item, line in new.lines {
+    first = rng.below(line.quantity + 1)
+    quoted = new.quote(item, first)
+    expect quoted.cash() == step * plain.nearest(quoted.total(), 1, step)
+    for quantity in [first, line.quantity - first] {
+      refund = sale.refund(item, quantity)
+      expect Amounts { ..refund, cash_rounding: 0 } == bare.refund(item, quantity)
+    }
+  }
+}
+
 // A CRC-32C catches every change that's within four neighboring bytes.
 test "any order's record is refused if it's damaged or cut short" (seed: u64) {
   var rng = random.new(seed)
   (items, rules) = random_order(edit rng)
-  var sale = allocate(items, rules).record
+  var sale = allocate(items, rules, random_step(edit rng)).record
   for at, item in items { _ = sale.refund(at, rng.below(item.quantity + 1)) }
 
   saved = sale.to_bytes()
@@ -173,8 +206,13 @@ test "any order's record is refused if it's damaged or cut short" (seed: u64) {
 }
 
 // These are any values of the types, so many of the orders are refused.
-test "any order ends as it does in the plain version" (items: List<Item>, rules: List<Rule>) {
-  _ = expect_plain_outcome(items, rules)
+test "any order ends as it does in the plain version" (
+  items: List<Item>,
+  rules: List<Rule>,
+  step: Positive,
+) {
+  _ = expect_plain_outcome(items, rules, 1)
+  _ = expect_plain_outcome(items, rules, step)
 }
 
 // The orders cost the largest Int, give or take a cent or two, or half of it. A rule may have two
@@ -198,9 +236,12 @@ test "every three rules at the limits end as they do in the plain version" {
   scopes: List<Scope> = [:all, :only([1]), :only([0, 2])]
   choices = actions.flat_map(action => scopes.map(scope => Rule { action, scope }))
   items = [Item { price: each(most / 2 - 2, most - 3, most - 2, most - 1) }, Item { price: 2 }]
+  step = each(1, 10)
   for first in choices {
     for second in choices {
-      for third in choices { _ = expect_plain_outcome(items, [first, second, third]) }
+      for third in choices {
+        _ = expect_plain_outcome(items, [first, second, third], step)
+      }
     }
   }
 }

@@ -9,9 +9,10 @@ pub data Priced {
   taxes: Map<Text, List<Int>>,
   included: Map<Text, List<Int?>> = Map(),
   rule_amounts: List<Int>,
+  cash: Int = 0,
 }
 
-pub fn allocate(items: [Item], rules: [Rule]) -> Priced fails OrderError {
+pub fn allocate(items: [Item], rules: [Rule], cash_step: Int = 1) -> Priced fails OrderError {
   var order = Priced { prices: items.map(item => Int(item.price)), taxes: Map(), rule_amounts: [] }
   check_total(order)
 
@@ -64,6 +65,8 @@ pub fn allocate(items: [Item], rules: [Rule]) -> Priced fails OrderError {
     }
   }
 
+  total = order.prices.sum() + order.taxes.values().sum(shares => shares.sum())
+  order.cash = fitted(i128(nearest(total, 1, cash_step)) * cash_step)
   order
 }
 
@@ -152,4 +155,15 @@ pub fn included_back(shares: [Int], price: Int, refunded: Int) -> List<Int> {
   }
 
   back
+}
+
+// Returns the cash for a refund of `total`, when `held` of the cash that was paid hasn't gone back,
+// and the refund leaves these totals of the items.
+pub fn cash_back(total: Int, held: Int, left: [Int], step: Int) -> Int {
+  least = left.sum(cents => i128(cents.floor_div(step))) * step
+  most = left.sum(cents => i128(cents.ceil_div(step))) * step
+  cash = i128(nearest(total, 1, step)) * step
+  if held - cash < least { return Int(cash - step) }
+  if held - cash > most { return Int(cash + step) }
+  Int(cash)
 }

@@ -1,7 +1,7 @@
 // Prices an order of a million items and two thirds of a million rules, saves it, and refunds it in
 // portions. Anything quadratic in the items, the rules or the ties would never finish.
 
-import refunds { IncludedRate, IncludedRates, Item, Rate, Record, Rule }
+import refunds { IncludedRate, IncludedRates, Item, Positive, Rate, Record, Rule }
 
 const item_count = 999_999
 
@@ -24,17 +24,22 @@ fn main() {
     rules.push(Rule { ..rules[at], action: :included_tax(IncludedRates { rates }) })
   }
 
-  var record = Record.from_bytes(refunds.allocate(items, rules).record.to_bytes())
+  for cash_step in [1, 10] { sell_and_refund(items, rules, cash_step) }
+}
+
+fn sell_and_refund(items: [Item], rules: [Rule], cash_step: Positive) {
+  var record = Record.from_bytes(refunds.allocate(items, rules, cash_step).record.to_bytes())
   if record.lines[499_999].price + 1 != record.lines[500_000].price {
     panic("the leftover cents didn't go to the first items")
   }
 
-  var price = 0, tax = 0, central = 0, local = 0, net = 0
+  var price = 0, tax = 0, central = 0, local = 0, net = 0, cash = 0
   for grams in [333, 1, 666] {
     for item in reverse 0..item_count {
       refund = record.refund(item, grams)
       price += refund.price
       tax += refund.taxes[0]
+      cash += refund.cash()
       central += refund.included[0].amount
       local += refund.included[1].amount
       net += refund.included[1].net
@@ -43,6 +48,11 @@ fn main() {
 
   if price != 2_999_996_999_999_500_000 or tax != 266_249_733_749_955_625 {
     panic("the refunds came to {price} and {tax}")
+  }
+
+  // The total ends in 5, so a step of 10 takes it up.
+  if cash != price + tax + cash_step / 2 or cash != record.paid().cash() {
+    panic("the cash came to {cash}")
   }
 
   if central != 199_999_800_000_000_000
