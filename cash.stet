@@ -1,5 +1,7 @@
 // Rounds payments and refunds to the smallest coin, so that the refunds add up in cash too.
 
+part proofs/cash
+
 import ./ratio { Cents, NonNegative, Positive }
 
 // How the rest of an order can still be rounded. The cash that's left to pay back is what remains
@@ -22,19 +24,53 @@ pub spec fn cash_left(leeway: Leeway, totals: [Int], step: Positive) -> Int {
   (totals.sum(total => total / step) + leeway.spare) * step
 }
 
+// Whether the totals can each be rounded down or up to a step, so that they come to `cash`.
+spec fn can_settle(cash: Int, totals: [Int], step: Positive) -> Bool {
+  least = totals.sum(total => total / step)
+  cash % step == 0 and least <= cash / step <= least + uneven_count(totals, step)
+}
+
+// Whether `cash` is right for a refund of `total`, which is paid out of `held` and leaves `rest` of
+// the items. It's the nearest step if that lets the rest be settled, and otherwise the other one.
+pub spec fn is_cash_back(cash: Int, total: Int, held: Int, rest: [Int], step: Positive) -> Bool {
+  nearest = nearest_cash(total, step)
+  cash % step == 0
+    and -step < cash - total < step
+    and can_settle(held - cash, rest, step)
+    and (cash == nearest or not can_settle(held - nearest, rest, step))
+}
+
 // Returns what to add to a total to reach the nearest step. Halfway goes up.
 pub fn nearest_rounding(total: Cents, step: Positive) -> Int {
+  claim total + result == nearest_cash(total, step)
+  claim (total + result) % step == 0 and -step < 2 * result <= step and total + result >= 0
+  claim never panics
+
   over = total % step
   if over >= step - over { step - over } else { -over }
 }
 
 // Returns the cash to charge for a total, or none if that's too large for an Int.
 pub fn cash_for(total: Cents, step: Positive) -> Int? {
+  claim if result is some(cash) {
+    cash == nearest_cash(total, step)
+  } else {
+    nearest_cash(total, step) > Int.max_value()
+  }
+
+  claim never panics
+
   total.checked_add(nearest_rounding(total, step))
 }
 
 // Returns the leeway of a new order, whose items come to these totals.
 pub fn leeway_of(totals: [Cents], step: Positive) -> Leeway {
+  proved require totals.sum() <= Int.max_value()
+  claim result.uneven == uneven_count(totals, step)
+  claim cash_left(result, totals, step) == nearest_cash(totals.sum(), step)
+  claim never panics
+
+  proof steps_and_what_is_over(totals, step)
   over = totals.sum(total => total % step)
   Leeway {
     spare: over / step + Int(nearest_rounding(over, step) > 0),
@@ -46,6 +82,9 @@ pub fn leeway_of(totals: [Cents], step: Positive) -> Leeway {
 // and the leeway after it. The nearest step is used unless the rest then couldn't add up.
 pub fn Leeway.round(self, total: Cents, left: Cents, step: Positive) -> (Int, Leeway) {
   require total <= left
+  proved require Int(left % step != 0) <= @uneven < Int.max_value()
+  claim is_rounded(self, result.1, total + result.0, total, left, step)
+  claim never panics
 
   over = total % step
   uneven = @uneven - Int(left % step != 0) + Int((left - total) % step != 0)

@@ -5,7 +5,8 @@ part proofs/record
 import bytes { Bytes }
 import crc
 import ./cash {
-  Leeway, cash_for, cash_left, leeway_of, nearest_cash, nearest_rounding, uneven_count,
+  Leeway, cash_for, cash_left, is_cash_back, leeway_of, nearest_cash, nearest_rounding,
+  uneven_count,
 }
 import ./ratio { Cents, Positive }
 
@@ -208,6 +209,10 @@ pub spec fn are_newly_due(
     }
 }
 
+pub spec fn order_cost(lines: [Line], taxes: [Tax]) -> Int {
+  lines.sum(line => line.price) + taxes.sum(tax => tax.shares.sum())
+}
+
 // What hasn't been refunded yet of an item's price and added taxes.
 pub spec fn total_left(taxes: [Tax], item: Int, line: Line) -> Int {
   amount_left(line.price, line) + taxes.sum(tax => amount_left(tax.shares.get(item) else 0, line))
@@ -221,7 +226,7 @@ spec fn amount_left(amount: Int, line: Line) -> Int {
 // leaves all of that until something has come back.
 spec fn is_leeway_of(leeway: Leeway, lines: [Line], taxes: [Tax], step: Positive) -> Bool {
   totals = totals_left(lines, taxes)
-  paid = nearest_cash(lines.sum(line => line.price) + taxes.sum(tax => tax.shares.sum()), step)
+  paid = nearest_cash(order_cost(lines, taxes), step)
   left = cash_left(leeway, totals, step)
   leeway.uneven == uneven_count(totals, step)
     and left <= paid <= Int.max_value()
@@ -230,6 +235,23 @@ spec fn is_leeway_of(leeway: Leeway, lines: [Line], taxes: [Tax], step: Positive
 
 pub spec fn totals_left(lines: [Line], taxes: [Tax]) -> [Int] {
   range_list(0, lines.size).map(item => total_left(taxes, item, lines[item]))
+}
+
+// The cash that the customer paid and hasn't had back.
+pub spec fn Record.cash_held(self) -> Int {
+  cash_left(@leeway, totals_left(@lines, @taxes), @cash_step)
+}
+
+pub spec fn total_of(amounts: Amounts) -> Int { amounts.price + amounts.taxes.sum() }
+
+pub spec fn cash_of(amounts: Amounts) -> Int { total_of(amounts) + amounts.cash_rounding }
+
+// Whether a refund on this item has the right cash.
+pub spec fn Record.is_cash_due(self, refund: Amounts, item: Int) -> Bool {
+  totals = totals_left(@lines, @taxes)
+  left = totals.get(item) else return false
+  rest = totals.with_item_at(item, left - total_of(refund))
+  is_cash_back(cash_of(refund), total_of(refund), @cash_held(), rest, @cash_step)
 }
 
 // Whether `reason` says what's wrong with a request. A missing item comes before a bad quantity.
@@ -245,17 +267,23 @@ pub spec fn is_true_reason(reason: RefundError, lines: [Line], item: Int, quanti
 // The same test as `is_leeway_of`, in a form that a record's reader can run.
 fn is_possible(leeway: Leeway, lines: [Line], taxes: [Tax], step: Positive) -> Bool {
   proved require every tax in taxes { tax.shares.size == lines.size }
-  proved require lines.sum(line => line.price) + taxes.sum(tax => tax.shares.sum())
-    <= Int.max_value()
+  proved require order_cost(lines, taxes) <= Int.max_value()
   claim result == is_leeway_of(leeway, lines, taxes, step)
   claim never panics
+  claim terminates
 
-  total = lines.sum(line => line.price) + taxes.sum(tax => tax.shares.sum())
-  paid = cash_for(total, step) else return false
+  paid = cash_for(cost_of(lines, taxes), step) else return false
 
+  spec totals = totals_left(lines, taxes)
+  proof totals_left_are_bounded(lines, taxes)
   var spare = paid / step, uneven = 0
   for item, line in lines {
+    invariant spare == paid / step - totals[..item].sum(left => left / step)
+    invariant spare >= -totals[..item].sum()
+    invariant uneven == uneven_count(totals[..item], step)
+
     left = unrefunded(taxes, item, line)
+    prove left == totals[item]
     spare -= left / step
     uneven += Int(left % step != 0)
   }
@@ -263,6 +291,30 @@ fn is_possible(leeway: Leeway, lines: [Line], taxes: [Tax], step: Positive) -> B
   leeway.uneven == uneven
     and leeway.spare <= spare
     and (leeway.spare == spare or lines.any(line => line.returned > 0))
+}
+
+// Record's claim needs this to be known to return, which the prover sees of loops and not of `sum`.
+fn cost_of(lines: [Line], taxes: [Tax]) -> Cents {
+  proved require order_cost(lines, taxes) <= Int.max_value()
+  claim result == order_cost(lines, taxes)
+  claim never panics
+  claim terminates
+
+  var total = 0
+  for at, line in lines {
+    invariant total == lines[..at].sum(earlier => earlier.price)
+
+    total += line.price
+  }
+
+  for at, tax in taxes {
+    invariant total == order_cost(lines, taxes[..at])
+
+    prove total + tax.shares.sum() == order_cost(lines, taxes[..at + 1]) <= order_cost(lines, taxes)
+    total += tax.shares.sum()
+  }
+
+  total
 }
 
 internal fn record_of(
@@ -275,9 +327,16 @@ internal fn record_of(
   proved require lines.sum(line => line.price) + taxes.sum(tax => tax.shares.sum())
     <= Int.max_value()
   proved require are_within_prices(included, lines)
+  proved require every line in lines { line.returned == 0 }
+  proved require nearest_cash(order_cost(lines, taxes), cash_step) <= Int.max_value()
+  claim result.lines == lines and result.taxes == taxes and result.included == included
+  claim result.cash_step == cash_step
+  claim never panics
 
   if cash_step == 1 { return Record { lines, taxes, included } }
+  proof totals_left_are_bounded(lines, taxes)
   totals = List.filled_by(lines.size, item => unrefunded(taxes, item, lines[item]))
+  prove totals == totals_left(lines, taxes)
   Record { lines, taxes, included, cash_step, leeway: leeway_of(totals, cash_step) }
 }
 
@@ -287,6 +346,8 @@ pub fn Record.paid(self) -> Amounts {
   claim every at, tax in @taxes { result.taxes[at] == tax.shares.sum() }
   claim are_paid(result.included, @included, @lines)
   claim result.included.sum(tax => tax.amount) <= result.price
+  claim total_of(result) == order_cost(@lines, @taxes)
+  claim cash_of(result) == nearest_cash(total_of(result), @cash_step) <= Int.max_value()
   claim never panics
 
   var amounts = Amounts {
@@ -295,6 +356,7 @@ pub fn Record.paid(self) -> Amounts {
     included: included_paid(@included, @lines),
   }
 
+  prove amounts.taxes.sum() == @taxes.sum(tax => tax.shares.sum())
   amounts.cash_rounding = nearest_rounding(amounts.total(), @cash_step)
   amounts
 }
@@ -377,6 +439,14 @@ pub fn Record.quote(self, item: Int, quantity: Int) -> Amounts fails RefundError
   }
 
   claim if succeeds { result.included.sum(tax => tax.amount) <= result.price }
+  claim if succeeds {
+    @is_cash_due(result, item) and 0 <= cash_of(result) <= @cash_held()
+  }
+
+  claim if succeeds {
+    total_of(result) <= total_left(@taxes, item, @lines[item]) <= Int.max_value()
+  }
+
   claim if fails reason { is_true_reason(reason, @lines, item, quantity) }
   claim never panics
   claim terminates
@@ -391,7 +461,14 @@ pub fn Record.quote(self, item: Int, quantity: Int) -> Amounts fails RefundError
     included: included_portions(@included, item, line, quantity),
   }
 
+  proof refund_comes_off_its_item(@lines, @taxes, item, quantity, amounts)
+  proof totals_left_are_bounded(@lines, @taxes)
+  prove total_of(amounts) <= total_left(@taxes, item, line) <= Int.max_value()
   if @cash_step > 1 { amounts.cash_rounding = @round_cash(item, amounts.total()).0 }
+  proof if @cash_step == 1 {
+    cash.step_of_one_settles(totals_left(@lines, @taxes), item, total_of(amounts))
+  }
+
   amounts
 }
 
@@ -402,7 +479,13 @@ pub fn Record.refund(edit self, item: Int, quantity: Int) -> Amounts fails Refun
   claim succeeds == (0 <= item < lines.size and 0 <= quantity <= lines[item].remaining())
   claim if succeeds { result == (old self).quote(item, quantity) }
   claim if fails reason { is_true_reason(reason, lines, item, quantity) }
-  claim @taxes == old @taxes and @included == old @included
+  claim @taxes == old @taxes and @included == old @included and @cash_step == old @cash_step
+  claim if fails {
+    self == old self
+  } else {
+    @cash_held() == (old self).cash_held() - cash_of(result)
+  }
+
   claim @lines
     == if fails {
       lines
@@ -414,6 +497,12 @@ pub fn Record.refund(edit self, item: Int, quantity: Int) -> Amounts fails Refun
   claim terminates
 
   amounts = @quote(item, quantity)
+  proof refund_comes_off_its_item(@lines, @taxes, item, quantity, amounts)
+  proof totals_left_are_bounded(@lines, @taxes)
+  proof if @cash_step == 1 {
+    cash.step_of_one_settles(totals_left(@lines, @taxes), item, total_of(amounts))
+  }
+
   if @cash_step > 1 { @leeway = @round_cash(item, amounts.total()).1 }
   @lines[item].returned += quantity
   amounts
@@ -421,12 +510,45 @@ pub fn Record.refund(edit self, item: Int, quantity: Int) -> Amounts fails Refun
 
 // Returns the cash rounding for a refund of `total` on an item, and the leeway after it.
 fn Record.round_cash(self, item: Size, total: Cents) -> (Int, Leeway) {
-  @leeway.round(total, unrefunded(@taxes, item, @lines[item]), @cash_step)
+  spec totals = totals_left(@lines, @taxes)
+  spec rest = totals.with_item_at(item, totals[item] - total)
+
+  proved require @cash_step > 1 and item < @lines.size and total <= totals[item]
+  claim is_cash_back(total + result.0, total, @cash_held(), rest, @cash_step)
+  claim result.1.uneven == uneven_count(rest, @cash_step)
+  claim cash_left(result.1, rest, @cash_step) == @cash_held() - (total + result.0)
+  claim 0 <= total + result.0 <= @cash_held()
+  claim never panics
+
+  proof totals_left_are_bounded(@lines, @taxes)
+  rounded = @leeway.round(total, unrefunded(@taxes, item, @lines[item]), @cash_step)
+  proof cash.rounding_settles(
+    @leeway,
+    rounded.1,
+    total + rounded.0,
+    total,
+    totals,
+    item,
+    @cash_step,
+  )
+  rounded
 }
 
 fn unrefunded(taxes: [Tax], item: Size, line: Line) -> Cents {
-  rest = line.remaining()
-  portion(line.price, line, rest) + taxes.sum(tax => portion(tax.shares[item], line, rest))
+  proved require every tax in taxes { item < tax.shares.size }
+  proved require total_left(taxes, item, line) <= Int.max_value()
+  claim result == total_left(taxes, item, line)
+  claim never panics
+
+  var total = portion(line.price, line, line.remaining())
+  for at, tax in taxes {
+    invariant total == total_left(taxes[..at], item, line)
+
+    proof total_left_grows(taxes, at + 1, item, line)
+    total += portion(tax.shares[item], line, line.remaining())
+  }
+
+  total
 }
 
 // Returns the part of `amount` that's due for the next `quantity` of a line. It's the running total

@@ -5,7 +5,7 @@ pub module
 
 part included, proofs/included, proofs/refunds
 
-import ./cash { cash_for }
+import ./cash { cash_for, nearest_cash }
 import ./fair { Fraction, is_fair, is_within_a_cent, outranks, remainder_of, whole_cents }
 import ./pricing {
   Turn, amount_of, amount_taken, are_taken_fairly, are_the_included, are_the_taxes, covered_prices,
@@ -96,10 +96,13 @@ pub fn allocate(items: [Item], rules: [Rule], cash_step: Positive = 1) -> Alloca
     fails OrderError {
   spec final = prices_left(items, rules, rules.size)
   spec turns = turns_of(rules, rules.size)
+  spec is_cash_too_large =
+    nearest_cash(order_total(items, rules, rules.size), cash_step) > Int.max_value()
 
   // Every valid order is accepted, and a refusal is for the first fault. The items' own total comes
-  // first, and then each rule in turn. Within a rule, a missing item comes before the rest.
-  claim succeeds == is_valid(items, rules, rules.size)
+  // first, and then each rule in turn. Within a rule, a missing item comes before the rest. Cash
+  // that's too large comes last.
+  claim succeeds == (is_valid(items, rules, rules.size) and not is_cash_too_large)
   claim if fails :unknown_item(number) {
     number < rules.size
       and is_valid(items, rules, number)
@@ -128,11 +131,13 @@ pub fn allocate(items: [Item], rules: [Rule], cash_step: Positive = 1) -> Alloca
   }
 
   claim if fails :too_large {
-    order_total(items, rules, 0) > Int.max_value() or any number, rule in rules {
-      is_reached(items, rules, number)
-        and rule.action is :tax(_, _)
-        and order_total(items, rules, number + 1) > Int.max_value()
-    }
+    order_total(items, rules, 0) > Int.max_value()
+      or (is_valid(items, rules, rules.size) and is_cash_too_large)
+      or any number, rule in rules {
+        is_reached(items, rules, number)
+          and rule.action is :tax(_, _)
+          and order_total(items, rules, number + 1) > Int.max_value()
+      }
   }
 
   // The record has the order's items, with nothing returned and no price raised.
@@ -141,6 +146,8 @@ pub fn allocate(items: [Item], rules: [Rule], cash_step: Positive = 1) -> Alloca
       line.quantity == items[at].quantity and line.returned == 0 and line.price <= items[at].price
     }
   }
+
+  claim if succeeds { result.record.cash_step == cash_step }
 
   // No cent of a discount or a tax is lost or made up.
   claim if succeeds {
