@@ -2,31 +2,38 @@
 
 part proofs/proved
 
+import ./cash { nearest_cash, nearest_settles_at_first }
 import ./pricing {
   are_the_taxes, is_spread_fairly, is_valid, name_covers, order_total, prices_left, rule_shares,
   tax_collected, tax_names, taxes_charged, turns_of, with_turns,
 }
 import ./record {
-  IncludedTax, Line, Record, Tax, are_within_prices, due, included_due, is_charged_on, net_charged,
-  net_due, net_of, share_of,
+  Amounts, IncludedTax, Line, Record, Tax, are_within_prices, cash_held_is_bounded, due,
+  included_due, is_charged_on, net_charged, net_due, net_of, new_record_holds_all_the_cash,
+  order_cost, share_of, total_of, totals_left, totals_left_are_bounded,
 }
-import ./refunds { Cents, Item, RefundError, Rule, allocate }
+import ./refunds { Cents, Item, Positive, RefundError, Rule, allocate }
 
 pub data Request { item: Int, quantity: Int }
 
 // An item that no discount lists costs just what it did. This claim and the next three don't use
 // pricing.stet's definitions, so they can't share a mistake in those.
-pub proof fn unlisted_item_keeps_its_price(items: [Item], rules: [Rule], item: Size) {
+pub proof fn unlisted_item_keeps_its_price(
+  items: [Item],
+  rules: [Rule],
+  item: Size,
+  step: Positive,
+) {
   require item < items.size
   require every rule in rules {
     rule.action is :tax(_, _) | :included_tax(_) or leaves_out(rule, item)
   }
 
-  claim if allocate(items, rules) returns sale {
+  claim if allocate(items, rules, step) returns sale {
     sale.record.lines[item].price == items[item].price
   }
 
-  if allocate(items, rules) returns _ {
+  if allocate(items, rules, step) returns _ {
     prove every done in 0..=rules.size {
       prices_left(items, rules, done)[item] == items[item].price
     } by {
@@ -36,23 +43,35 @@ pub proof fn unlisted_item_keeps_its_price(items: [Item], rules: [Rule], item: S
 }
 
 // An item is never charged a tax unless a rule with that very name covers it.
-pub proof fn unlisted_item_is_not_taxed(items: [Item], rules: [Rule], item: Size, name: Text) {
+pub proof fn unlisted_item_is_not_taxed(
+  items: [Item],
+  rules: [Rule],
+  item: Size,
+  name: Text,
+  step: Positive,
+) {
   require item < items.size
   require every rule in rules {
     if rule.action is :tax(other, _) and other == name { leaves_out(rule, item) }
   }
 
-  claim if allocate(items, rules) returns sale {
+  claim if allocate(items, rules, step) returns sale {
     every tax in sale.record.taxes { tax.name != name or tax.shares[item] == 0 }
   }
 
-  if allocate(items, rules) returns _ {
+  if allocate(items, rules, step) returns _ {
     prove every done in 0..=rules.size { tax_collected(items, rules, done, name, item) == 0 }
   }
 }
 
 // Nor does an item include a tax, or count in its net, unless a rate of that name covers it.
-pub proof fn unlisted_item_includes_no_tax(items: [Item], rules: [Rule], item: Size, name: Text) {
+pub proof fn unlisted_item_includes_no_tax(
+  items: [Item],
+  rules: [Rule],
+  item: Size,
+  name: Text,
+  step: Positive,
+) {
   require item < items.size
   require every rule in rules {
     if rule.action is :included_tax(tax) and tax.rates.any(rate => rate.name == name) {
@@ -60,7 +79,7 @@ pub proof fn unlisted_item_includes_no_tax(items: [Item], rules: [Rule], item: S
     }
   }
 
-  claim if allocate(items, rules) returns sale {
+  claim if allocate(items, rules, step) returns sale {
     every tax in sale.record.included {
       tax.name != name or (tax.shares[item] == 0 and not tax.covers[item])
     }
@@ -70,22 +89,69 @@ pub proof fn unlisted_item_includes_no_tax(items: [Item], rules: [Rule], item: S
 }
 
 // An order is accepted without its included rules too, and has the same prices and added taxes.
-// Those are all that the total of a payment or a refund depends on.
-pub proof fn included_tax_changes_no_payment(items: [Item], rules: [Rule], bare: [Rule]) {
+// Those are all that the total of a payment or a refund depends on. Its cash also depends on the
+// cash that's held, which is the same too.
+pub proof fn included_tax_changes_no_payment(
+  items: [Item],
+  rules: [Rule],
+  bare: [Rule],
+  step: Positive,
+) {
   require bare == rules.filter(rule => rule.action is not :included_tax(_))
-  claim if allocate(items, rules) returns sale {
-    allocate(items, bare) returns other
+  claim if allocate(items, rules, step) returns sale {
+    allocate(items, bare, step) returns other
       and other.record.lines == sale.record.lines
       and other.record.taxes == sale.record.taxes
+      and other.record.cash_held() == sale.record.cash_held()
   }
 
-  if allocate(items, rules) returns sale {
+  if allocate(items, rules, step) returns sale {
     bare_rules_keep_up(items, rules, bare, rules.size)
     prove kept(rules, rules.size) == bare.size
-    if allocate(items, bare) returns other {
+    prove order_total(items, bare, bare.size) == order_total(items, rules, rules.size)
+    if allocate(items, bare, step) returns other {
       taxes_are_the_same(items, rules, bare, sale.record.taxes, other.record.taxes)
+      new_record_holds_all_the_cash(sale.record)
+      new_record_holds_all_the_cash(other.record)
     }
   }
+}
+
+// An order with a cash step is accepted without it too, and has the same prices and taxes.
+pub proof fn cash_step_changes_no_price(items: [Item], rules: [Rule], step: Positive) {
+  claim if allocate(items, rules, step) returns sale {
+    allocate(items, rules) returns other
+      and other.rule_amounts == sale.rule_amounts
+      and are_alike(other.record, sale.record)
+  }
+
+  if allocate(items, rules, step) returns sale and allocate(items, rules) returns other {
+    taxes_are_the_same(items, rules, rules, sale.record.taxes, other.record.taxes)
+  }
+}
+
+// Records with the same prices and taxes were paid the same but for the cash, whatever their steps.
+pub proof fn cash_step_changes_no_payment(record: Record, other: Record) {
+  require are_alike(record, other)
+  claim Amounts { ..record.paid(), cash_rounding: 0 }
+    == Amounts { ..other.paid(), cash_rounding: 0 }
+}
+
+// The same, for a refund. It leaves the records alike, so this goes for any series of refunds.
+pub fn refund_both(
+  edit record: Record,
+  edit other: Record,
+  request: Request,
+) -> (Amounts?, Amounts?) {
+  proved require are_alike(record, other)
+  claim are_alike(record, other) and (result.0 is none) == (result.1 is none)
+  claim if result.0 is some(first) and result.1 is some(second) {
+    Amounts { ..first, cash_rounding: 0 } == Amounts { ..second, cash_rounding: 0 }
+  }
+
+  first: Amounts? = record.refund(request.item, request.quantity) catch _ { none }
+  second: Amounts? = other.refund(request.item, request.quantity) catch _ { none }
+  (first, second)
 }
 
 // Makes any series of refunds from a new record, skipping those that are refused. Returns the sum
@@ -174,6 +240,32 @@ pub fn total_paid_back(edit record: Record, requests: [Request]) -> Int {
   sum
 }
 
+// The same, for the cash that the customer is handed.
+pub fn cash_paid_back(edit record: Record, requests: [Request]) -> Int {
+  spec lines = (old record).lines
+
+  proved require every line in record.lines { line.returned == 0 }
+  claim result <= cash_paid(old record)
+  claim if asks_for_everything(requests, lines) { result == cash_paid(old record) }
+  claim never panics
+
+  spec paid = record.cash_held()
+  var sum = 0
+  proof new_record_holds_all_the_cash(record)
+  proof cash_held_is_bounded(record)
+  for done, request in requests {
+    invariant sum >= 0 and sum + record.cash_held() == paid
+    invariant has_granted(lines, requests[..done], record.lines)
+
+    refund = record.refund(request.item, request.quantity) catch _ { continue }
+    sum += refund.cash()
+  }
+
+  proof cash_held_is_bounded(record)
+  proof everything_comes_back(lines, requests, record.lines)
+  sum
+}
+
 // The same, for any one of the included taxes. Returns its amount and the net that it's charged on.
 pub fn included_paid_back(edit record: Record, requests: [Request], tax: Size) -> (Int, Int) {
   spec lines = (old record).lines
@@ -236,6 +328,47 @@ pub fn total_paid(record: Record) -> Int {
   paid.total()
 }
 
+// The cash that the customer is charged is the step that's nearest to the total, or else above it.
+pub fn cash_paid(record: Record) -> Cents {
+  claim result % record.cash_step == 0
+  claim -record.cash_step
+    < 2 * (result - order_cost(record.lines, record.taxes))
+    <= record.cash_step
+  claim result == nearest_cash(order_cost(record.lines, record.taxes), record.cash_step)
+  claim never panics
+
+  record.paid().cash()
+}
+
+// A refund's cash is a whole number of steps, and less than a step from its total. In an order's
+// first refund, it's the nearest step.
+pub fn cash_quoted(record: Record, request: Request) -> Cents fails RefundError {
+  spec step = record.cash_step
+
+  claim if record.quote(request.item, request.quantity) returns quoted {
+    succeeds and result % step == 0 and -step < result - total_of(quoted) < step
+  }
+
+  claim if record.quote(request.item, request.quantity) returns quoted
+      and every line in record.lines { line.returned == 0 } {
+    succeeds and result == nearest_cash(total_of(quoted), step)
+  }
+
+  claim never panics
+
+  quoted = record.quote(request.item, request.quantity)
+  proof new_record_holds_all_the_cash(record)
+  proof cash_held_is_bounded(record)
+  proof totals_left_are_bounded(record.lines, record.taxes)
+  proof nearest_settles_at_first(
+    totals_left(record.lines, record.taxes),
+    request.item,
+    total_of(quoted),
+    step,
+  )
+  quoted.cash()
+}
+
 // What has been refunded of an amount is never over half a cent from the exact proportion.
 pub proof fn due_is_nearest(amount: Int, returned: Int, quantity: Int) {
   require amount >= 0, 0 <= returned <= quantity, quantity > 0
@@ -244,6 +377,10 @@ pub proof fn due_is_nearest(amount: Int, returned: Int, quantity: Int) {
 
 pub proof fn saved_record_loads(record: Record) {
   claim Record.from_bytes(record.to_bytes()) == record
+}
+
+spec fn are_alike(record: Record, other: Record) -> Bool {
+  record.lines == other.lines and record.taxes == other.taxes and record.included == other.included
 }
 
 spec fn leaves_out(rule: Rule, item: Int) -> Bool {

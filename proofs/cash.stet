@@ -79,3 +79,17 @@ pub proof fn step_of_one_settles(totals: [Int], item: Int, total: Int) {
   step_of_one_rounds_nothing(totals)
   rounding_settles(Leeway {}, Leeway {}, total, total, totals, item, 1)
 }
+
+pub proof fn nearest_settles_at_first(totals: [Int], item: Int, total: Int, step: Positive) {
+  require 0 <= item < totals.size, every left in totals { left >= 0 }
+  require 0 <= total <= totals[item]
+
+  spec rest = totals.with_item_at(item, totals[item] - total)
+
+  claim can_settle(nearest_cash(totals.sum(), step) - nearest_cash(total, step), rest, step)
+
+  steps_and_what_is_over(rest, step)
+  steps = (2 * totals.sum() + step) / (2 * step) - (2 * total + step) / (2 * step)
+  whole_steps_divide(steps, step)
+  prove -step < steps * step - rest.sum() < step
+}

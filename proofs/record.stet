@@ -130,3 +130,20 @@ proof fn refund_comes_off_its_item(
   taxes_come_off(taxes, item, lines[item], after, refund.taxes)
   total_left_is_bounded(taxes, item, after)
 }
+
+pub proof fn new_record_holds_all_the_cash(record: Record) {
+  claim if every line in record.lines { line.returned == 0 } {
+    record.cash_held() == nearest_cash(order_cost(record.lines, record.taxes), record.cash_step)
+  }
+
+  totals_left_are_bounded(record.lines, record.taxes)
+  cash.step_of_one_rounds_nothing(totals_left(record.lines, record.taxes))
+}
+
+pub proof fn cash_held_is_bounded(record: Record) {
+  claim 0 <= record.cash_held() <= Int.max_value()
+  claim if every line in record.lines { line.returned == line.quantity } { record.cash_held() == 0 }
+
+  totals_left_are_bounded(record.lines, record.taxes)
+  cash.step_of_one_rounds_nothing(totals_left(record.lines, record.taxes))
+}
