@@ -82,6 +82,7 @@ fn included_taxes(prices: [Cents], rules: [Rule], edit amounts: [Cents]) -> List
 
   var nets = copy prices, included = List<IncludedTax>(), covered = List<Int>()
   for number, rule in rules {
+    // The nets and the taxes are what the rates of the earlier rules made them.
     invariant has_taken(prices, turns_of(rules, number), nets, included)
 
     if rule.action is :included_tax(tax) {

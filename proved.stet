@@ -111,8 +111,6 @@ pub proof fn included_tax_changes_no_payment(
     prove order_total(items, bare, bare.size) == order_total(items, rules, rules.size)
     if allocate(items, bare, step) returns other {
       taxes_are_the_same(items, rules, bare, sale.record.taxes, other.record.taxes)
-      new_record_holds_all_the_cash(sale.record)
-      new_record_holds_all_the_cash(other.record)
     }
   }
 }
@@ -193,13 +191,23 @@ pub fn tax_paid_back(edit record: Record, requests: [Request], tax: Size) -> Int
   spec shares = record.taxes[tax].shares
   var sum = 0
   for done, request in requests {
+    // No refund changes the shares, so the sum only follows what has come back.
     invariant record.taxes == (old record).taxes and record.lines.size == shares.size
     invariant sum == tax_due(shares, record.lines)
 
     // This is what ties the record to the requests, for the last claim.
     invariant has_granted(lines, requests[..done], record.lines)
 
+    spec before = record.lines
     refund = record.refund(request.item, request.quantity) catch _ { continue }
+
+    // Only the refunded item's term changes. Without this step, the proof takes a long search.
+    proof sum_differs_at(
+      range_list(0, before.size),
+      request.item,
+      at => due(shares[at], record.lines[at].returned, record.lines[at].quantity),
+      at => due(shares[at], before[at].returned, before[at].quantity),
+    )
     sum += refund.taxes[tax]
   }
 
@@ -328,7 +336,7 @@ pub fn total_paid(record: Record) -> Int {
   paid.total()
 }
 
-// The cash that the customer is charged is the step that's nearest to the total, or else above it.
+// The cash that the customer is charged is the step that's nearest to the total. Halfway goes up.
 pub fn cash_paid(record: Record) -> Cents {
   claim result % record.cash_step == 0
   claim -record.cash_step

@@ -283,7 +283,6 @@ fn is_possible(leeway: Leeway, lines: [Line], taxes: [Tax], step: Positive) -> B
     invariant uneven == uneven_count(totals[..item], step)
 
     left = unrefunded(taxes, item, line)
-    prove left == totals[item]
     spare -= left / step
     uneven += Int(left % step != 0)
   }

@@ -75,9 +75,6 @@ pub proof fn step_of_one_settles(totals: [Int], item: Int, total: Int) {
 
   claim 0 <= cash_left(Leeway {}, rest, 1) == held - total
   claim is_cash_back(total, total, held, rest, 1)
-
-  step_of_one_rounds_nothing(totals)
-  rounding_settles(Leeway {}, Leeway {}, total, total, totals, item, 1)
 }
 
 pub proof fn nearest_settles_at_first(totals: [Int], item: Int, total: Int, step: Positive) {
@@ -89,7 +86,4 @@ pub proof fn nearest_settles_at_first(totals: [Int], item: Int, total: Int, step
   claim can_settle(nearest_cash(totals.sum(), step) - nearest_cash(total, step), rest, step)
 
   steps_and_what_is_over(rest, step)
-  steps = (2 * totals.sum() + step) / (2 * step) - (2 * total + step) / (2 * step)
-  whole_steps_divide(steps, step)
-  prove -step < steps * step - rest.sum() < step
 }

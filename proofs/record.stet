@@ -36,7 +36,6 @@ proof fn total_left_is_bounded(taxes: [Tax], item: Int, line: Line) {
   claim if line.returned == 0 { total_left(taxes, item, line) == whole }
   claim if line.returned == line.quantity { total_left(taxes, item, line) == 0 }
 
-  amount_left_is_bounded(line.price, line)
   if taxes.last() is some(tax) {
     total_left_is_bounded(taxes[..taxes.size - 1], item, line)
     amount_left_is_bounded(tax.shares.get(item) else 0, line)
@@ -78,7 +77,6 @@ pub proof fn totals_left_are_bounded(lines: [Line], taxes: [Tax]) {
     item => taxes.sum(tax => tax.shares.get(item) else 0),
   )
   wholes = items.map(item => lines[item].price + taxes.sum(tax => tax.shares.get(item) else 0))
-  prove wholes.sum() == order_cost(lines, taxes)
   prove every item, line in lines {
     0 <= totals[item] <= wholes[item]
       and (line.returned != 0 or totals[item] == wholes[item])
@@ -128,7 +126,6 @@ proof fn refund_comes_off_its_item(
     == totals_left(lines, taxes).with_item_at(item, left)
 
   taxes_come_off(taxes, item, lines[item], after, refund.taxes)
-  total_left_is_bounded(taxes, item, after)
 }
 
 pub proof fn new_record_holds_all_the_cash(record: Record) {
@@ -137,7 +134,6 @@ pub proof fn new_record_holds_all_the_cash(record: Record) {
   }
 
   totals_left_are_bounded(record.lines, record.taxes)
-  cash.step_of_one_rounds_nothing(totals_left(record.lines, record.taxes))
 }
 
 pub proof fn cash_held_is_bounded(record: Record) {
