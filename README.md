@@ -44,9 +44,10 @@ Keep the bytes where customers can't change them, and not on a receipt. The chec
 accidents, but anyone can edit a record and work out a new one. Only `to_bytes` adds it: a `Record`
 that you save by `bytes.encode`, or inside a type of your own, has none.
 
-`to_bytes` writes a record with no included tax just as releases before included tax did, so they
-can load it. They refuse a record that has some, and any that this release saves by `bytes.encode`.
-This release loads all of theirs.
+`to_bytes` writes a record with a cash step of 1 just as releases before cash steps did, so they can
+load it. If it has no included tax either, so can releases before included tax. Older releases
+refuse any other record, and any that this release saves by `bytes.encode`. This release loads all
+of theirs, with a step of 1.
 
 ## Rules
 Rules apply in order, each to the whole-cent prices that the ones before it left. A rule covers
@@ -101,25 +102,56 @@ In a refund, included tax follows the money. What has come back of an item's fir
 in proportion to the price refunded so far, rounded half up. Each later one, in the record's order,
 does the same with what the earlier ones leave of the price and of the refunds.
 
+## Cash
+Where there's no one-cent coin, give `allocate` the smallest coin as the order's cash step. It's 1
+unless you give it, and the record keeps it.
+
+```stet
+import shop/refunds { Item }
+
+fn main() {
+  teas = Item { price: 206, quantity: 2 }
+  var record = refunds.allocate([teas], [], cash_step: 5).record
+
+  for amounts in [record.paid(), record.refund(0, 1), record.refund(0, 1)] {
+    // 206 is 205 (-1), then 103 is 105 (2), and then 103 is 100 (-3)
+    Console.print("{amounts.total()} is {amounts.cash()} ({amounts.cash_rounding})")
+  }
+}
+```
+
+`cash()` is what changes hands, and `cash_rounding` is the cash less the total, for the receipt.
+Rounding comes after tax, isn't taxed, and changes no other amount.
+
+The cash is the total rounded to the nearest step, and halfway goes up. There's one exception, so
+that the refunds add up to exactly the cash that was paid: **a refund goes to the other step beside
+its total if the rest of the order couldn't otherwise be settled.** That's when the cash left would
+be less than what remains of the items with each rounded down, or more than with each rounded up.
+Above, a second 105 would pay back 210 of 205. It never happens in an order's first refund.
+
+So a refund on one item can change the cash for another. A quote holds until the next refund.
+
 ## Calls
 | Call | What it returns |
 |-|-|
-| `allocate(items, rules)` | The `record`, and `rule_amounts`, which is what each rule came to. It fails if a rule names a missing item or takes off over 100%, or if the total passes 2^63 - 1 cents. It also fails if an included rule has no rate, has a `per` and parts that together pass 2^63 - 1, or covers an item that an earlier one covers, and those count in that order. |
-| `record.paid()` | What the order cost: its `price`, its added `taxes` in the order of `record.taxes`, and their `total()`. Also the price's `net()`, and in `included`, each included tax's `amount` and the `net` that it's charged on, in the order of `record.included`. |
+| `allocate(items, rules, cash_step)` | The `record`, and `rule_amounts`, which is what each rule came to. It fails if a rule names a missing item or takes off over 100%, or if the total passes 2^63 - 1 cents. It also fails if an included rule has no rate, has a `per` and parts that together pass 2^63 - 1, or covers an item that an earlier one covers, and those count in that order. Last, it fails if the cash passes 2^63 - 1 cents. |
+| `record.paid()` | What the order cost: its `price`, its added `taxes` in the order of `record.taxes`, and their `total()`. Also the price's `net()`, and in `included`, each included tax's `amount` and the `net` that it's charged on, in the order of `record.included`. Also the `cash()` and its `cash_rounding`. |
 | `record.refund(item, quantity)` | The same amounts, for a return. It fails if there's no such item, or the quantity is negative or more than remains. |
 | `record.quote(item, quantity)` | What that refund would be, without making it. |
 | `record.lines`, `record.taxes` | Each item's final price and `remaining()` quantity, and each added tax's name and shares. |
 | `record.included` | Each included tax's name and shares, and which items it `covers`, in the order that they were first named. |
+| `record.cash_step` | The step that the order was priced with. |
 | `record.to_bytes()`, `Record.from_bytes(saved)` | The record as bytes with a checksum, and back. Loading fails if they're damaged. |
 
-A negative amount or rate, or an item's `quantity` or a rate's `per` under 1, panics where the value
-is built. Test outside input first, as with `refunds.Cents.of(n)` and `refunds.Positive.of(n)`.
+A negative amount or rate, or an item's `quantity`, a rate's `per` or a `cash_step` under 1, panics
+where the value is built or passed. Test outside input first, as with `refunds.Cents.of(n)` and
+`refunds.Positive.of(n)`.
 
 ## What's proved
-Of `allocate`, for any items and rules:
-- It accepts an order exactly when no rule has a fault that's listed under Calls, and the total fits
-  in 2^63 - 1 cents at the start and after each rule. The reason for a refusal is true, and is the
-  order's first fault.
+Of `allocate`, for any items, rules and cash step:
+- It accepts an order exactly when no rule has a fault that's listed under Calls, the total fits in
+  2^63 - 1 cents at the start and after each rule, and the cash fits too. The reason for a refusal
+  is true, and is the order's first fault.
 - Each discount and added tax comes to the amount that the table above gives, at the prices that the
   earlier rules left. Each included rate comes to its fraction of what the earlier rates left of the
   final prices. All of an amount goes to the items that the rule covers, and none to any other.
@@ -129,39 +161,46 @@ Of `allocate`, for any items and rules:
 - In the record, each price is the item's own less its shares of the discounts. None has gone up,
   and none is below zero. There's one added tax for each name, which has just the shares of that
   name's rules, and one included tax, which has just the shares and items of that name's rates.
-- An accepted order has the same prices and added taxes without its included rules. So an included
-  tax never changes what the customer pays or gets back.
+- An accepted order has the same prices, added taxes and cash without its included rules. So an
+  included tax never changes what the customer pays or gets back.
+- The record has the cash step that was given. An accepted order has the same prices, taxes and rule
+  amounts without it, and its payment and refunds differ only in their cash.
 - It always finishes, and never panics.
 
 Of a record:
 - Ask a new record for each item's whole quantity, in any order and portions, and the refunds come
-  to exactly the price, each added tax and the `total()` that were paid, and to exactly each included
-  tax and the net that it was charged on. No series of requests gets more.
+  to exactly the price, each added tax, the `total()` and the `cash()` that were paid, and to
+  exactly each included tax and the net that it was charged on. No series of requests gets more.
 - A refund succeeds exactly when that much of the item remains. It's never negative, always finishes
   and never panics. One that's refused changes nothing, and its reason is true.
 - The `total()` of a payment or a refund is its price plus all its added taxes, and never overflows.
 - In every payment and refund, the `net()` and the included taxes add up to exactly the price, and
   none is negative. Each included tax, and the net that it's charged on, is as described above.
+- Every `cash()` is a whole number of steps, is less than a step from its total, and is never
+  negative or too large. A payment's is the nearest step. So is a refund's, but for the exception
+  under Cash, which never applies to an order's first refund.
 - What has been refunded of an item's price, and of each of its added taxes, is always within half a
   cent of the exact proportion.
 - A saved record loads as the same record. `from_bytes` refuses any bytes whose checksum doesn't
   match, and never panics.
 
 **Where the proofs stop.** The claims on `allocate` take their meaning from pricing.stet and
-fair.stet, and those on a refund from the definitions in record.stet, so read those against your own
-rules. The proofs assume std's claims, and that memory doesn't run out. They follow one copy of a
-record, and can't stop a caller from refunding from an old one. Your program's `stet prove` repeats
-a few of them, which took about 10 s the first time.
+fair.stet, those on a refund from the definitions in record.stet, and those on cash from cash.stet,
+so read those against your own rules. The proofs assume std's claims, and that memory doesn't run
+out. They follow one copy of a record, and can't stop a caller from refunding from an old one. Your
+program's `stet prove` repeats a few of them, which took about 10 s the first time.
 
 **Checked on every call.** The smallest remainder that wins a cent is found by a search that isn't
-proved. If its answer fails a check, a proved sort finds the right one, so a mistake there could only
-cost time. The ranges of the items, rates and amounts that you build are checked too, and `total()`
-panics on an `Amounts` of your own that overflows, as `net()` does if it would be negative.
+proved. If its answer fails a check, a proved sort finds the right one, so a mistake there could
+only cost time. The ranges of the items, rates, steps and amounts that you build are checked too. On
+an `Amounts` of your own, `total()` and `cash()` panic if they overflow, and `net()` and `cash()` if
+they would be negative.
 
 **Only tested.** The errors' messages, the defaults (such as rounding half up), that the checksum
 notices damage, that the saved forms don't change, that older records load, and that a million items
 are priced in good time. The tests also compare whole orders, and their refusals, with a plain
-version in plain.tests.
+version in plain.tests. On orders of up to three items and 7 cents, they check that a refund misses
+the nearest step only where no way of rounding the rest could be sure to keep the cash exact.
 
 ## Speed
 These are from bench/main.stet, on one core of a Xeon, with six rules of which three are taxes.
@@ -174,7 +213,8 @@ Build it with `stet build bench/main.stet -o tmp/bench`.
 | 1,000,000 | 112 ms | 42 ns | 15 ms | 33 ms | 7.8 MB |
 
 Adding an included rule with two rates on every item about doubles the times, and adds 4 bytes an
-item to the record.
+item to the record. A cash step over 1 about doubles `allocate` and `quote`, makes `from_bytes` take
+two to four times as long, and adds 15 to 21 bytes to these records.
 
 A rule, or each rate of an included one, takes time in proportion to the items that it covers, as
 long as the order has few tax names. A record holds a number for every item under every name, so
