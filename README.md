@@ -159,12 +159,13 @@ Of `allocate`, for any items, rules and cash step:
   its exact value. Leftover cents go to the largest exact remainders, and a tie goes to the earlier
   item.
 - In the record, each price is the item's own less its shares of the discounts. None has gone up,
-  and none is below zero. There's one added tax for each name, which has just the shares of that
-  name's rules, and one included tax, which has just the shares and items of that name's rates.
+  and none is below zero.
+- The record lists each added tax once, with just what the rules of its name collected. It lists
+  each included tax once too, with just the shares and the items of the rates of its name.
 - An accepted order has the same prices, added taxes and cash without its included rules. So an
   included tax never changes what the customer pays or gets back.
-- The record has the cash step that was given. An accepted order has the same prices, taxes and rule
-  amounts without it, and its payment and refunds differ only in their cash.
+- The record keeps the cash step that was given. In an accepted order, the step changes only the
+  cash and its rounding, and no price, tax, net, total or rule amount.
 - It always finishes, and never panics.
 
 Of a record:
@@ -177,12 +178,16 @@ Of a record:
 - In every payment and refund, the `net()` and the included taxes add up to exactly the price, and
   none is negative. Each included tax, and the net that it's charged on, is as described above.
 - Every `cash()` is a whole number of steps, is less than a step from its total, and is never
-  negative or too large. A payment's is the nearest step. So is a refund's, but for the exception
-  under Cash, which never applies to an order's first refund.
+  negative or too large. The payment and the order's first refund go to the nearest step. So do
+  later refunds, with the one exception that's described under Cash.
 - What has been refunded of an item's price, and of each of its added taxes, is always within half a
   cent of the exact proportion.
 - A saved record loads as the same record. `from_bytes` refuses any bytes whose checksum doesn't
   match, and never panics.
+
+**Cash adds up for the whole order, and not for each item.** With a step of 5, ten sweets that cost
+30 can come back one at a time for 50, if the order also has five items at 104. Those then refund
+100 each, and a customer who keeps them is 20 ahead.
 
 **Where the proofs stop.** The claims on `allocate` take their meaning from pricing.stet and
 fair.stet, those on a refund from the definitions in record.stet, and those on cash from cash.stet,
