@@ -38,3 +38,42 @@ edited one with a new checksum loads, and ten 1¢ coupons all fall on one item. 
 
 One figure under Speed is low: 10,000 items that each have their own tax name took 784 MB here, and
 not 212 MB. They save as 100 MB.
+
+## 2027-01-09, second review, at 3ed3953
+**No bug found.** This one looked where the review above didn't.
+
+### What was tried
+- Other builds. A caller of the package was built for Python, Wasm, JavaScript and JavaScript's
+  development mode, and given 15,000 orders and 238,000 refunds. The numbers sat around 2^8, 2^32,
+  2^53 and the other edges of a width, and tax names had NUL, a byte-order mark and emoji. All four
+  matched a new model of the tickets and README.md, and saved the same bytes.
+- A server that keeps each `Record` in Stet's store, with eight tills refunding at once. It was
+  killed between rounds, and upgraded through all three releases with orders partly refunded. All
+  100 orders came back exactly, in total and in cash, and every extra request was refused.
+- Shapes that could be slow: a million remainders that are peaked, sawtoothed or laid out against a
+  median of three, shuffled and repeated scopes, a million empty rules, a million rates in one rule
+  and 10 MB names. Each was priced in under 0.1 s. One item also came back in ten million portions,
+  with its cash never more than 4 cents from its total.
+- 300,000 records built field by field with a good checksum, with wrong sizes, sums that overflow
+  and missing fields. None panicked, and none of the 31,000 that loaded refunded more cash than it
+  said was paid. Records that were doubled, padded, checksummed twice, deeply nested or declared a
+  huge count were all refused.
+- A caller can't edit a record's fields or reach its private module. A step of 0 or -5 panics, as a
+  quantity of 0 does.
+
+### For the owner to decide
+None breaks a rule in README.md, so none is counted as a bug.
+1. **NOTES.md's open question comes up in ordinary orders.** With prices from $0.99 to $12.99, 13%
+   tax and a step of 5, one refund in eight misses the nearest step when a two-item order comes back
+   an item at a time. That's 24% of those orders, and 44% of orders with five items.
+2. **An item can come back in full for no cash.** This is the other side of point 3 above. Twenty
+   sweets that cost 40 as one item, and ten items at 101, are paid with 1050 at a step of 5. The
+   sweets, one at a time, refund 0 each, and a customer who keeps the rest is 40 short. The ticket's
+   nearest step gives the same. Returned together, they refund 40.
+3. **Two equal included rates can come to different amounts.** An item at 400, with central and
+   state GST at 9% each, has 31 of one and 30 of the other. That's what the ticket's rule gives, at
+   one price in 13, but a receipt's reader may expect the two to match.
+4. **A program that says `must not panic` can't pass `stet prove` with this package.** Its calls of
+   `allocate`, `refund` and `from_bytes` are reported as able to panic, though README.md says that
+   they're proved not to. No panic was seen, and `stet prove deps` passes. So does the same program
+   with `must only panic explicitly`.
