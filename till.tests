@@ -1,5 +1,6 @@
 // Orders that are paid in cash, with the answers that the owner gave.
 
+import bytes
 import codec
 import ./refunds {
   Amounts, IncludedAmount, IncludedRate, IncludedRates, Item, Positive, Rate, Record, Rule,
@@ -100,4 +101,102 @@ test "the largest price and step return the cash just once, whatever the portion
   var sale = allocate([Item { price: most, quantity: 3 }], [], cash_step: most).record
   expect_cash(sale.paid(), most, 0)
   for cash in [0, 0, most] { expect sale.refund(0, 1).cash() == cash }
+}
+
+// One item with a quantity, and then some single items that each cost `other_price`.
+fn basket(first: Item, others: Size, other_price: Int, cash_step: Positive = 5) -> Record {
+  allocate([first] + List.filled(others, Item { price: other_price }), [], cash_step).record
+}
+
+// Returns all that remains, in the order of the items and one at a time. Each refund has to match
+// its quote, and to be the same from a record that's saved and loaded every time.
+fn expect_cash_back(record: Record, expected: [Int]) {
+  var sale = copy record, saved = record.to_bytes(), back = List<Int>()
+  for item, line in record.lines {
+    for _ in 0..line.remaining() {
+      var loaded = Record.from_bytes(saved)
+      quoted = sale.quote(item, 1)
+      expect sale.refund(item, 1) == quoted and loaded.refund(item, 1) == quoted
+      saved = loaded.to_bytes()
+      back.push(quoted.cash())
+    }
+  }
+
+  expect back == expected
+}
+
+fn repeated(cash: [Int], times: Size) -> List<Int> { List.filled(times, cash).flat_map(one => one) }
+
+test "cheap sweets don't come back for nothing" {
+  sale = basket(Item { price: 40, quantity: 20 }, 10, 101)
+  expect sale.paid().cash() == 1050 and sale.quote(0, 20).cash() == 40
+  expect_cash_back(sale, repeated([0, 0, 5, 0, 5], 4) + repeated([100, 100, 100, 100, 105], 2))
+}
+
+test "cheap sweets don't come back for more than they cost" {
+  sale = basket(Item { price: 30, quantity: 10 }, 5, 104)
+  expect sale.paid().cash() == 550
+  expect_cash_back(sale, repeated([5, 5, 0, 5, 0], 2) + [105, 105, 105, 105, 100])
+}
+
+test "drift is counted over the whole of an ordinary meal" {
+  items = [549, 189, 249, 429, 349, 129].map(price => Item { price })
+  rules = [Rule { action: :amount_off(100) }, Rule { action: :tax("HST", Rate { parts: 13 }) }]
+  meal = allocate(items, rules, cash_step: 5)
+  expect meal.rule_amounts == [100, 233]
+  expect meal.record.paid().total() == 2027 and meal.record.paid().cash() == 2025
+  for item, total in [587, 202, 267, 459, 374, 138] {
+    expect meal.record.quote(item, 1).total() == total
+  }
+
+  expect_cash_back(meal.record, [585, 200, 270, 460, 375, 135])
+}
+
+test "halfway goes up, unless that would drift by exactly a step" {
+  sale = basket(Item { price: 420, quantity: 4 }, 5, 104, cash_step: 10)
+  expect sale.paid().cash() == 940
+  expect_cash_back(sale, [110, 100, 110, 100, 100, 100, 110, 100, 110])
+}
+
+// An older release saved this: 40 for twenty sweets, and ten items at 101, after ten of the sweets
+// had come back for no cash.
+fn drifted_bytes() -> List<u8> {
+  saved = "857e03dc360e4d62acd8c70582aa134f3a0a066060ab036e4e78a5aac418280a141865000118650001"
+    + "1865000118650001186500011865000118650001186500011865000118650001"
+    + "6c89c8ca"
+  codec.from_hex(saved) else panic("it isn't hex")
+}
+
+test "a record that had already drifted catches up, and returns all the cash" {
+  sale = Record.from_bytes(drifted_bytes())
+  expect sale.to_bytes() == drifted_bytes()
+  expect_cash_back(sale, [5, 5, 5, 5, 5, 5, 0, 5, 0, 5] + repeated([100, 100, 100, 100, 105], 2))
+}
+
+test "a record that a caller encoded has its drift too" {
+  saved = drifted_bytes()
+  sale = bytes.try_decode<Record>(saved[..saved.size - 4]) else panic("it didn't decode")
+  expect sale.quote(0, 1).cash() == 5 and bytes.encode(sale) == saved[..saved.size - 4]
+}
+
+test "a total that's a whole number of steps isn't rounded, however far the record has drifted" {
+  sale = Record.from_bytes(drifted_bytes())
+  expect_cash(sale.quote(0, 5), 10, 0)
+  expect_cash(sale.quote(0, 0), 0, 0)
+}
+
+test "the drift doesn't overflow with a huge step" {
+  step = 1_000_000_000_000_000_000
+  sale = basket(Item { price: 4 * step, quantity: 10 }, 4, step / 10 * 11, step)
+  expect sale.paid().cash() == 8 * step
+  expect_cash_back(sale, repeated([0, 0, step, 0, step], 2) + [step, step, step, step])
+}
+
+test "two equal items are quoted alike, and the second to come back settles the order" {
+  for (price, first, second) in [(103, 105, 100), (102, 100, 105)] {
+    sale = basket(Item { price }, 1, price)
+    expect sale.paid().cash() == 205
+    expect sale.quote(0, 1).cash() == first and sale.quote(1, 1).cash() == first
+    expect_cash_back(sale, [first, second])
+  }
 }
