@@ -123,7 +123,7 @@ test "refunding everything, in any order or portions, returns what the receipt s
 
   var sale = allocation.record, open = List.filled_by(items.size, item => item)
   var remaining = items.map(item => Int(item.quantity))
-  var cash_owed = Int(paid.cash())
+  var cash_owed = Int(paid.cash()), drift = 0
   var totals_owed = List.filled_by(items.size, item => sale.quote(item, remaining[item]).total())
   while rng.choice(open) is some(item) {
     quantity = 1 + rng.below(remaining[item])
@@ -135,6 +135,8 @@ test "refunding everything, in any order or portions, returns what the receipt s
     expect refund.cash() == plain.cash_back(refund.total(), cash_owed, totals_owed, step)
     expect refund.cash() % step == 0 and refund.cash_rounding.abs() < step
     cash_owed -= refund.cash()
+    drift += refund.cash() - refund.total()
+    expect drift.abs() < step
 
     price_owed -= refund.price
     for at, cents in refund.taxes { taxes_owed.get_or_insert(sale.taxes[at].name, 0) -= cents }

@@ -274,6 +274,26 @@ pub fn cash_paid_back(edit record: Record, requests: [Request]) -> Int {
   sum
 }
 
+// The same, for the cash and the totals together. However much the customer keeps, the cash that
+// they've had is less than a step from the totals of what they've brought back.
+pub fn cash_and_total_paid_back(edit record: Record, requests: [Request]) -> (Int, Int) {
+  spec step = (old record).cash_step
+
+  proved require every line in record.lines { line.returned == 0 }
+  claim -step < result.0 - result.1 < step
+
+  var cash = 0, total = 0
+  for request in requests {
+    invariant record.cash_step == step and -step < cash - total < step
+
+    refund = record.refund(request.item, request.quantity) catch _ { continue }
+    cash += refund.cash()
+    total += refund.total()
+  }
+
+  (cash, total)
+}
+
 // The same, for any one of the included taxes. Returns its amount and the net that it's charged on.
 pub fn included_paid_back(edit record: Record, requests: [Request], tax: Size) -> (Int, Int) {
   spec lines = (old record).lines
