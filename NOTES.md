@@ -1,17 +1,7 @@
 # Notes
 
 ## Open questions
-**May a refund's cash go to the farther step, so that the refunds add up?** The cash ticket rounds
-each refund to the nearest step, and that can't always be done without breaking rules 1 and 2 below.
-With a step of 5, two items at 103 cost 205 in cash, and would refund 105 twice. Two at 102 also
-cost 205, and would refund 100 twice. Ten sweets at 3 cost 30, and would refund 50.
-
-The ticket doesn't name those rules, so they're kept. A refund goes to the nearest step, unless the
-rest of the order could then no longer come back for exactly the cash that's left, with each refund
-less than a step from its total. Only then does it go to the other step beside its total. So the
-second item refunds 100 in the first order, and 105 in the second. The ticket's cases and its two
-must-holds are met as written. If the owner wants the nearest step even there, rules 1 and 2 have to
-leave out cash.
+None.
 
 ## What must always hold
 1. When everything has come back, in any order or portions, the customer has had exactly what they
@@ -29,6 +19,10 @@ leave out cash.
    that it was charged on.
 10. Every cash amount is a whole number of steps, and is less than a step from its total.
 11. A cash step changes no price, tax, net or total.
+12. After any series of refunds on a new order, the cash that the customer has had is less than a
+    step from the totals refunded. An older record that's a step or more out drifts no further.
+13. Saving and loading a record between refunds changes none of them.
+14. A refund takes no longer on a large order than on a small one, apart from the case below.
 
 ## Other rules
 - Returning a quantity of 0 is allowed, and pays nothing.
@@ -48,3 +42,7 @@ leave out cash.
 - An included tax is listed even if its rule covers no items, as 0 on 0.
 - Only the final total is rounded to cash, so an order isn't refused for the cash that it would have
   come to before a later discount.
+- A refund whose total is a whole number of steps is paid as it is, however far the order has
+  drifted, since any other step would break rule 10.
+- A cash record that an older release saved by `bytes.encode`, and not by `to_bytes`, is decoded
+  without its drift. Its first refund, and any quote before that, looks at every item to find it.

@@ -44,10 +44,14 @@ Keep the bytes where customers can't change them, and not on a receipt. The chec
 accidents, but anyone can edit a record and work out a new one. Only `to_bytes` adds it: a `Record`
 that you save by `bytes.encode`, or inside a type of your own, has none.
 
-`to_bytes` writes a record with a cash step of 1 just as releases before cash steps did, so they can
-load it. If it has no included tax either, so can releases before included tax. Older releases
-refuse any other record, and any that this release saves by `bytes.encode`. This release loads all
-of theirs, with a step of 1.
+`to_bytes` writes a record just as earlier releases did, so one can load it if it knows cash steps or
+the step is 1, and knows included tax or there is none. This release loads all of their records,
+with a step of 1 if they had no step.
+
+Earlier releases refuse any record that this one saves by `bytes.encode`. They also refuse one with
+a step over 1 that you decoded from their `bytes.encode`, however you save it, until its next
+refund. If your program saves records that way, `stet check` asks you to confirm the upgrade with
+`stet accept` and `:same`. That's safe, since the old records all load as they were.
 
 ## Rules
 Rules apply in order, each to the whole-cent prices that the ones before it left. A rule covers
@@ -123,13 +127,21 @@ fn main() {
 `cash()` is what changes hands, and `cash_rounding` is the cash less the total, for the receipt.
 Rounding comes after tax, isn't taxed, and changes no other amount.
 
-The cash is the total rounded to the nearest step, and halfway goes up. There's one exception, so
-that the refunds add up to exactly the cash that was paid: **a refund goes to the other step beside
-its total if the rest of the order couldn't otherwise be settled.** That's when the cash left would
-be less than what remains of the items with each rounded down, or more than with each rounded up.
-Above, a second 105 would pay back 210 of 205. It never happens in an order's first refund.
+The cash is the total rounded to the nearest step, and halfway goes up. An order's *drift* is the
+cash refunded on it so far, less the totals refunded. **A refund goes to the other step beside its
+total in just two cases,** and never in an order's first refund:
+- The rest of the order couldn't otherwise be settled. That's when the cash left would be less than
+  what remains of the items with each rounded down, or more than with each rounded up. Above, a
+  second 105 would pay back 210 of 205.
+- The nearest step would leave the drift a whole step or more from 0, and the other would leave it
+  closer. So five sweets at 2 cents, returned one at a time, refund 0, 0, 5, 0 and 5.
 
-So a refund on one item can change the cash for another. A quote holds until the next refund.
+The customer is then always less than a step from the totals refunded, and has had exactly the cash
+that they paid once everything is back. Drift is counted over the order, and not for each item, so a
+refund on one item can change the cash for another. A quote holds until the next refund.
+
+An older release's refunds count in the drift too, and may have left it a step or more from 0. Such
+a record follows the same rule, drifts no further, and still adds up to the cash that was paid.
 
 ## Calls
 | Call | What it returns |
@@ -179,15 +191,13 @@ Of a record:
   none is negative. Each included tax, and the net that it's charged on, is as described above.
 - Every `cash()` is a whole number of steps, is less than a step from its total, and is never
   negative or too large. The payment and the order's first refund go to the nearest step. So do
-  later refunds, with the one exception that's described under Cash.
+  later refunds, except in just the two cases that are described under Cash.
+- After any series of refunds on a new record, their cash is less than a step from their totals. In
+  any record, a refund leaves the drift less than a step from 0, or else no further than it was.
 - What has been refunded of an item's price, and of each of its added taxes, is always within half a
   cent of the exact proportion.
 - A saved record loads as the same record. `from_bytes` refuses any bytes whose checksum doesn't
   match, and never panics.
-
-**Cash adds up for the whole order, and not for each item.** With a step of 5, ten sweets that cost
-30 can come back one at a time for 50, if the order also has five items at 104. Those then refund
-100 each, and a customer who keeps them is 20 ahead.
 
 **Where the proofs stop.** The claims on `allocate` take their meaning from pricing.stet and
 fair.stet, those on a refund from the definitions in record.stet, and those on cash from cash.stet,
@@ -205,7 +215,8 @@ they would be negative.
 notices damage, that the saved forms don't change, that older records load, and that a million items
 are priced in good time. The tests also compare whole orders, and their refusals, with a plain
 version in plain.tests. On orders of up to three items and 7 cents, they check that a refund misses
-the nearest step only where no way of rounding the rest could be sure to keep the cash exact.
+the nearest step only where it would drift by a step, or where no way of rounding the rest could be
+sure to keep the cash exact.
 
 ## Speed
 These are from bench/main.stet, on one core of a Xeon, with six rules of which three are taxes.

@@ -30,14 +30,37 @@ spec fn can_settle(cash: Int, totals: [Int], step: Positive) -> Bool {
   cash % step == 0 and least <= cash / step <= least + uneven_count(totals, step)
 }
 
+// An order's drift is the cash that has been refunded, less the totals. This says whether the
+// nearest step would leave it a whole step or more from 0, and the other beside `total` would leave
+// it closer.
+spec fn nearest_drifts(total: Int, drift: Int, step: Positive) -> Bool {
+  near = drift + nearest_cash(total, step) - total
+  other = if nearest_cash(total, step) > total { near - step } else { near + step }
+  total % step != 0 and near.abs() >= step and other.abs() < near.abs()
+}
+
 // Whether `cash` is right for a refund of `total`, which is paid out of `held` and leaves `rest` of
-// the items. It's the nearest step if that lets the rest be settled, and otherwise the other one.
-pub spec fn is_cash_back(cash: Int, total: Int, held: Int, rest: [Int], step: Positive) -> Bool {
+// the items. It's the nearest step if that lets the rest be settled and doesn't drift too far, and
+// otherwise the other one.
+pub spec fn is_cash_back(
+  cash: Int,
+  total: Int,
+  held: Int,
+  drift: Int,
+  rest: [Int],
+  step: Positive,
+) -> Bool {
   nearest = nearest_cash(total, step)
   cash % step == 0
     and -step < cash - total < step
     and can_settle(held - cash, rest, step)
-    and (cash == nearest or not can_settle(held - nearest, rest, step))
+    and (cash == nearest)
+      == (can_settle(held - nearest, rest, step) and not nearest_drifts(total, drift, step))
+}
+
+// Whether a refund leaves the drift under a step, or else no further from 0 than it found it.
+pub spec fn drifts_no_further(before: Int, after: Int, step: Positive) -> Bool {
+  -step < after < step or before <= after < 0 or 0 < after <= before
 }
 
 // Returns what to add to a total to reach the nearest step. Halfway goes up.
@@ -79,11 +102,12 @@ pub fn leeway_of(totals: [Cents], step: Positive) -> Leeway {
 }
 
 // Returns the cash rounding for a refund of `total`, out of the `left` that remains of its item,
-// and the leeway after it. The nearest step is used unless the rest then couldn't add up.
-pub fn Leeway.round(self, total: Cents, left: Cents, step: Positive) -> (Int, Leeway) {
+// and the leeway after it. The nearest step is used unless the rest then couldn't add up, or the
+// order would drift too far.
+pub fn Leeway.round(self, total: Cents, left: Cents, drift: Int, step: Positive) -> (Int, Leeway) {
   require total <= left
   proved require Int(left % step != 0) <= @uneven < Int.max_value()
-  claim is_rounded(self, result.1, total + result.0, total, left, step)
+  claim is_rounded(self, result.1, total + result.0, total, left, drift, step)
   claim never panics
 
   over = total % step
@@ -91,6 +115,12 @@ pub fn Leeway.round(self, total: Cents, left: Cents, step: Positive) -> (Int, Le
 
   // The refund and what it leaves may both be rounded down, which can free one more step.
   spare = @spare + Int(left % step < over)
-  goes_up = spare > uneven or (spare > 0 and nearest_rounding(total, step) > 0)
+  goes_up = spare > uneven or (spare > 0 and prefers_up(total, drift, step))
   (if goes_up { step - over } else { -over }, Leeway { spare: spare - Int(goes_up), uneven })
+}
+
+// Whether a refund of `total` goes up, when the rest of the order could be settled either way.
+fn prefers_up(total: Cents, drift: Int, step: Positive) -> Bool {
+  over = total % step
+  if nearest_rounding(total, step) > 0 { drift < over } else { over > 0 and drift <= over - step }
 }

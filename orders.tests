@@ -132,7 +132,7 @@ test "refunding everything, in any order or portions, returns what the receipt s
     expect refund == quoted
 
     totals_owed[item] -= refund.total()
-    expect refund.cash() == plain.cash_back(refund.total(), cash_owed, totals_owed, step)
+    expect refund.cash() == plain.cash_back(refund.total(), cash_owed, drift, totals_owed, step)
     expect refund.cash() % step == 0 and refund.cash_rounding.abs() < step
     cash_owed -= refund.cash()
     drift += refund.cash() - refund.total()

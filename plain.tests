@@ -158,12 +158,18 @@ pub fn included_back(shares: [Int], price: Int, refunded: Int) -> List<Int> {
 }
 
 // Returns the cash for a refund of `total`, when `held` of the cash that was paid hasn't gone back,
-// and the refund leaves these totals of the items.
-pub fn cash_back(total: Int, held: Int, left: [Int], step: Int) -> Int {
+// the earlier refunds' cash was `drift` more than their totals, and this one leaves these totals of
+// the items.
+pub fn cash_back(total: Int, held: Int, drift: Int, left: [Int], step: Int) -> Int {
   least = left.sum(cents => i128(cents.floor_div(step))) * step
   most = left.sum(cents => i128(cents.ceil_div(step))) * step
   cash = i128(nearest(total, 1, step)) * step
   if held - cash < least { return Int(cash - step) }
   if held - cash > most { return Int(cash + step) }
-  Int(cash)
+  if cash == total { return total }
+
+  other = if cash > total { cash - step } else { cash + step }
+  near_drift = (cash - total + drift).abs()
+  other_drift = (other - total + drift).abs()
+  Int(if near_drift >= step and other_drift < near_drift { other } else { cash })
 }

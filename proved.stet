@@ -8,7 +8,7 @@ import ./pricing {
   tax_collected, tax_names, taxes_charged, turns_of, with_turns,
 }
 import ./record {
-  Amounts, IncludedTax, Line, Record, Tax, are_within_prices, cash_held_is_bounded, due,
+  Amounts, IncludedTax, Line, Record, Tax, are_within_prices, cash_held_is_bounded, cash_of, due,
   included_due, is_charged_on, net_charged, net_due, net_of, new_record_holds_all_the_cash,
   order_cost, share_of, total_of, totals_left, totals_left_are_bounded,
 }
@@ -90,7 +90,7 @@ pub proof fn unlisted_item_includes_no_tax(
 
 // An order is accepted without its included rules too, and has the same prices and added taxes.
 // Those are all that the total of a payment or a refund depends on. Its cash also depends on the
-// cash that's held, which is the same too.
+// cash that's held and on the drift, which are the same too.
 pub proof fn included_tax_changes_no_payment(
   items: [Item],
   rules: [Rule],
@@ -103,6 +103,7 @@ pub proof fn included_tax_changes_no_payment(
       and other.record.lines == sale.record.lines
       and other.record.taxes == sale.record.taxes
       and other.record.cash_held() == sale.record.cash_held()
+      and other.record.cash_drift() == sale.record.cash_drift()
   }
 
   if allocate(items, rules, step) returns sale {
@@ -266,7 +267,7 @@ pub fn cash_paid_back(edit record: Record, requests: [Request]) -> Int {
     invariant has_granted(lines, requests[..done], record.lines)
 
     refund = record.refund(request.item, request.quantity) catch _ { continue }
-    sum += refund.cash()
+    sum += cash_handed(refund)
   }
 
   proof cash_held_is_bounded(record)
@@ -283,8 +284,10 @@ pub fn cash_and_total_paid_back(edit record: Record, requests: [Request]) -> (In
   claim -step < result.0 - result.1 < step
 
   var cash = 0, total = 0
+  proof new_record_holds_all_the_cash(record)
   for request in requests {
     invariant record.cash_step == step and -step < cash - total < step
+    invariant cash - total == record.cash_drift()
 
     refund = record.refund(request.item, request.quantity) catch _ { continue }
     cash += refund.cash()

@@ -5,8 +5,8 @@ part proofs/record
 import bytes { Bytes }
 import crc
 import ./cash {
-  Leeway, cash_for, cash_left, is_cash_back, leeway_of, nearest_cash, nearest_rounding,
-  uneven_count,
+  Leeway, cash_for, cash_left, drifts_no_further, is_cash_back, leeway_of, nearest_cash,
+  nearest_rounding, uneven_count,
 }
 import ./ratio { Cents, Positive }
 
@@ -33,21 +33,26 @@ pub data Amounts {
 // How much of a price is one included tax, and the net of the items that it's charged on.
 pub data IncludedAmount { amount: Cents, net: Cents }
 
+// `drift` is the cash that has been refunded, less the totals. It's kept so that a refund needn't
+// look at the other items. It's none with a step of 1, and in a record that a caller decoded from
+// an older release's `bytes.encode`, until its next refund.
 pub type Record {
   pub readonly lines: List<Line>,
   pub readonly taxes: List<Tax>,
   pub readonly included: List<IncludedTax> = [],
   pub readonly cash_step: Positive = 1,
   leeway: Leeway = Leeway {},
+  drift: Int? = none,
 }
   claim every tax in @taxes { tax.shares.size == @lines.size }
   claim @lines.sum(line => line.price) + @taxes.sum(tax => tax.shares.sum()) <= Int.max_value()
   // allow(slow-guard): the sizes are tested first, so the loops read each saved share only twice.
   claim are_within_prices(@included, @lines)
   claim if @cash_step == 1 {
-    @leeway.uneven == 0
+    @leeway.uneven == 0 and @drift is none
   } else {
-    is_possible(@leeway, @lines, @taxes, @cash_step)
+    checked_drift(@leeway, @lines, @taxes, @cash_step) is some(drift)
+      and (@drift else drift) == drift
   }
 
 pub Record is Equal
@@ -70,9 +75,26 @@ type SteplessRecord { lines: List<Line>, taxes: List<Tax>, included: List<Includ
 
 SteplessRecord is Bytes
 
-// In Stet's binary format, these start a record that has two fields, and one that has three.
+// How a record with a larger step is saved. Its drift follows from these fields, so that's worked
+// out as it loads, whichever release saved it.
+type CashRecord {
+  lines: List<Line>,
+  taxes: List<Tax>,
+  included: List<IncludedTax>,
+  cash_step: Positive,
+  leeway: Leeway,
+}
+  claim every tax in @taxes { tax.shares.size == @lines.size }
+  claim @lines.sum(line => line.price) + @taxes.sum(tax => tax.shares.sum()) <= Int.max_value()
+  // allow(slow-guard): the sizes are tested first, so the loops read each saved share only twice.
+  claim are_within_prices(@included, @lines)
+
+CashRecord is Bytes
+
+// In Stet's binary format, these start a record that has two fields, three and five.
 const short_record_start: u8 = 0x82
 const stepless_record_start: u8 = 0x83
+const cash_record_start: u8 = 0x85
 
 pub type RefundError = no_such_item(Int) | negative_quantity(Int) | too_many(Int)
 
@@ -242,6 +264,17 @@ pub spec fn Record.cash_held(self) -> Int {
   cash_left(@leeway, totals_left(@lines, @taxes), @cash_step)
 }
 
+// The cash that's no longer held, less the part of the order's cost that's no longer left.
+spec fn drift_of(leeway: Leeway, lines: [Line], taxes: [Tax], step: Positive) -> Int {
+  totals = totals_left(lines, taxes)
+  cost = order_cost(lines, taxes)
+  (nearest_cash(cost, step) - cash_left(leeway, totals, step)) - (cost - totals.sum())
+}
+
+pub spec fn Record.cash_drift(self) -> Int {
+  if @cash_step == 1 { 0 } else { drift_of(@leeway, @lines, @taxes, @cash_step) }
+}
+
 pub spec fn total_of(amounts: Amounts) -> Int { amounts.price + amounts.taxes.sum() }
 
 pub spec fn cash_of(amounts: Amounts) -> Int { total_of(amounts) + amounts.cash_rounding }
@@ -251,7 +284,7 @@ pub spec fn Record.is_cash_due(self, refund: Amounts, item: Int) -> Bool {
   totals = totals_left(@lines, @taxes)
   left = totals.get(item) else return false
   rest = totals.with_item_at(item, left - total_of(refund))
-  is_cash_back(cash_of(refund), total_of(refund), @cash_held(), rest, @cash_step)
+  is_cash_back(cash_of(refund), total_of(refund), @cash_held(), @cash_drift(), rest, @cash_step)
 }
 
 // Whether `reason` says what's wrong with a request. A missing item comes before a bad quantity.
@@ -264,32 +297,36 @@ pub spec fn is_true_reason(reason: RefundError, lines: [Line], item: Int, quanti
   }
 }
 
-// The same test as `is_leeway_of`, in a form that a record's reader can run.
-fn is_possible(leeway: Leeway, lines: [Line], taxes: [Tax], step: Positive) -> Bool {
+// Returns a saved record's drift, or none if its leeway is impossible.
+fn checked_drift(leeway: Leeway, lines: [Line], taxes: [Tax], step: Positive) -> Int? {
   proved require every tax in taxes { tax.shares.size == lines.size }
   proved require order_cost(lines, taxes) <= Int.max_value()
-  claim result == is_leeway_of(leeway, lines, taxes, step)
+  claim (result is not none) == is_leeway_of(leeway, lines, taxes, step)
+  claim if result is some(drift) { drift == drift_of(leeway, lines, taxes, step) }
   claim never panics
   claim terminates
 
-  paid = cash_for(cost_of(lines, taxes), step) else return false
+  cost = cost_of(lines, taxes)
+  paid = try cash_for(cost, step)
 
   spec totals = totals_left(lines, taxes)
   proof totals_left_are_bounded(lines, taxes)
-  var spare = paid / step, uneven = 0
+  var spare = paid / step, uneven = 0, refunded = Int(cost)
   for item, line in lines {
     invariant spare == paid / step - totals[..item].sum(left => left / step)
     invariant spare >= -totals[..item].sum()
     invariant uneven == uneven_count(totals[..item], step)
+    invariant refunded == cost - totals[..item].sum()
 
     left = unrefunded(taxes, item, line)
     spare -= left / step
     uneven += Int(left % step != 0)
+    refunded -= left
   }
 
-  leeway.uneven == uneven
-    and leeway.spare <= spare
-    and (leeway.spare == spare or lines.any(line => line.returned > 0))
+  if leeway.uneven != uneven or leeway.spare > spare { return none }
+  if leeway.spare != spare and lines.all(line => line.returned == 0) { return none }
+  (spare - leeway.spare) * step - refunded
 }
 
 // Record's claim needs this to be known to return, which the prover sees of loops and not of `sum`.
@@ -336,7 +373,7 @@ internal fn record_of(
   proof totals_left_are_bounded(lines, taxes)
   totals = List.filled_by(lines.size, item => unrefunded(taxes, item, lines[item]))
   prove totals == totals_left(lines, taxes)
-  Record { lines, taxes, included, cash_step, leeway: leeway_of(totals, cash_step) }
+  Record { lines, taxes, included, cash_step, leeway: leeway_of(totals, cash_step), drift: 0 }
 }
 
 // Returns what the customer paid for the order. Refunds don't change it.
@@ -485,6 +522,12 @@ pub fn Record.refund(edit self, item: Int, quantity: Int) -> Amounts fails Refun
     @cash_held() == (old self).cash_held() - cash_of(result)
   }
 
+  claim if succeeds {
+    @cash_drift() == (old self).cash_drift() + result.cash_rounding
+  }
+
+  claim drifts_no_further((old self).cash_drift(), @cash_drift(), @cash_step)
+
   claim @lines
     == if fails {
       lines
@@ -502,8 +545,21 @@ pub fn Record.refund(edit self, item: Int, quantity: Int) -> Amounts fails Refun
     cash.step_of_one_settles(totals_left(@lines, @taxes), item, total_of(amounts))
   }
 
-  if @cash_step > 1 { @leeway = @round_cash(item, amounts.total()).1 }
+  if @cash_step > 1 {
+    drift = @current_drift() + amounts.cash_rounding
+    @leeway = @round_cash(item, amounts.total()).1
+    @drift = drift
+  }
+
   @lines[item].returned += quantity
+  prove order_cost(@lines, @taxes) == order_cost(lines, @taxes)
+  prove totals_left(@lines, @taxes).sum() == totals_left(lines, @taxes).sum() - total_of(amounts)
+  prove @cash_step == 1
+    or cash_left(@leeway, totals_left(@lines, @taxes), @cash_step)
+      == (old self).cash_held() - cash_of(amounts)
+  prove @cash_step == 1
+    or drift_of(@leeway, @lines, @taxes, @cash_step)
+      == drift_of(old @leeway, lines, @taxes, @cash_step) + amounts.cash_rounding
   amounts
 }
 
@@ -513,24 +569,35 @@ fn Record.round_cash(self, item: Size, total: Cents) -> (Int, Leeway) {
   spec rest = totals.with_item_at(item, totals[item] - total)
 
   proved require @cash_step > 1 and item < @lines.size and total <= totals[item]
-  claim is_cash_back(total + result.0, total, @cash_held(), rest, @cash_step)
+  claim is_cash_back(total + result.0, total, @cash_held(), @cash_drift(), rest, @cash_step)
+  claim drifts_no_further(@cash_drift(), @cash_drift() + result.0, @cash_step)
   claim result.1.uneven == uneven_count(rest, @cash_step)
   claim cash_left(result.1, rest, @cash_step) == @cash_held() - (total + result.0)
   claim 0 <= total + result.0 <= @cash_held()
   claim never panics
 
   proof totals_left_are_bounded(@lines, @taxes)
-  rounded = @leeway.round(total, unrefunded(@taxes, item, @lines[item]), @cash_step)
+  drift = @current_drift()
+  rounded = @leeway.round(total, unrefunded(@taxes, item, @lines[item]), drift, @cash_step)
   proof cash.rounding_settles(
     @leeway,
     rounded.1,
     total + rounded.0,
     total,
+    drift,
     totals,
     item,
     @cash_step,
   )
   rounded
+}
+
+fn Record.current_drift(self) -> Int {
+  proved require @cash_step > 1
+  claim result == @cash_drift()
+  claim never panics
+
+  @drift else checked_drift(@leeway, @lines, @taxes, @cash_step) else never
 }
 
 fn unrefunded(taxes: [Tax], item: Size, line: Line) -> Cents {
@@ -622,7 +689,16 @@ fn running_total(amount: Cents, returned: Int, quantity: Positive) -> Cents {
 // Returns the record in Stet's binary format, followed by a CRC-32C, lowest byte first. Without the
 // checksum, a flipped bit would usually still load, and refund the wrong amount.
 pub fn Record.to_bytes(self) -> List<u8> {
-  var saved = if @cash_step > 1 {
+  var saved = if @drift is not none {
+    bytes.encode(CashRecord {
+      lines: @lines,
+      taxes: @taxes,
+      included: @included,
+      cash_step: @cash_step,
+      leeway: @leeway,
+    })
+  } else if @cash_step > 1 {
+    // Its drift isn't known yet, and this form loads as the very same record.
     bytes.encode(self)
   } else if @included.is_empty() {
     bytes.encode(ShortRecord { lines: @lines, taxes: @taxes })
@@ -657,6 +733,15 @@ pub fn Record.from_bytes(saved: [u8]) -> Record fails Damaged {
     SteplessRecord { lines, taxes, included } = bytes.try_decode<SteplessRecord>(body)
       else fail Damaged {}
     return Record { lines, taxes, included }
+  }
+
+  if body.first() == cash_record_start {
+    CashRecord { lines, taxes, included, cash_step, leeway } = bytes.try_decode<CashRecord>(body)
+      else fail Damaged {}
+    if cash_step > 1 {
+      drift = checked_drift(leeway, lines, taxes, cash_step) else fail Damaged {}
+      return Record { lines, taxes, included, cash_step, leeway, drift }
+    }
   }
 
   bytes.try_decode<Record>(body) else fail Damaged {}

@@ -339,6 +339,21 @@ test "impossible cash is refused even with a good checksum" {
   expect Record.from_bytes(saved) fails Damaged {}
 }
 
+data DriftLooseRecord is Bytes {
+  lines: List<LooseLine> = [LooseLine { price: 8, returned: 1 }],
+  taxes: List<LooseTax> = [],
+  included: List<LooseIncluded> = [],
+  cash_step: Int = 5,
+  leeway: LooseLeeway = LooseLeeway { spare: 1, uneven: 1 },
+  drift: Int,
+}
+
+test "a record that a caller encoded is refused if its drift is wrong" {
+  drift = each(-6..=6)
+  decoded = bytes.try_decode<Record>(bytes.encode(DriftLooseRecord { drift }))
+  expect (decoded is not none) == (drift == 1)
+}
+
 test "a record that was saved before included tax loads, and refunds as it did" {
   saved = "820e4dd8c7a202df30e9b945737461746543240e2344736f646143000700"
     + "a3036e4e78a5aac4194102000118de0002193802186419b5014e25312f"

@@ -175,8 +175,11 @@ test "a record that had already drifted catches up, and returns all the cash" {
 
 test "a record that a caller encoded has its drift too" {
   saved = drifted_bytes()
-  sale = bytes.try_decode<Record>(saved[..saved.size - 4]) else panic("it didn't decode")
-  expect sale.quote(0, 1).cash() == 5 and bytes.encode(sale) == saved[..saved.size - 4]
+  var sale = bytes.try_decode<Record>(saved[..saved.size - 4]) else panic("it didn't decode")
+  var loaded = Record.from_bytes(saved)
+  expect sale.quote(0, 1).cash() == 5 and Record.from_bytes(sale.to_bytes()) == sale
+  expect sale.refund(0, 1) == loaded.refund(0, 1) and sale == loaded
+  expect bytes.try_decode<Record>(bytes.encode(sale)) == sale
 }
 
 test "a total that's a whole number of steps isn't rounded, however far the record has drifted" {
@@ -199,4 +202,14 @@ test "two equal items are quoted alike, and the second to come back settles the 
     expect sale.quote(0, 1).cash() == first and sale.quote(1, 1).cash() == first
     expect_cash_back(sale, [first, second])
   }
+}
+
+// Stet writes a list of records in a form of its own. Each of these has had 105 back for 103.
+test "a list of records that a caller encoded before drift was kept still decodes" {
+  saved = "a2057e03dc360e4d62acd8c7"
+    + "0582aa134f3a01006060a1036e4e78a5aac418ce0102"
+    + "0582aa134f3a01006060a1036e4e78a5aac418ce0102"
+  found = codec.from_hex(saved) else panic("it isn't hex")
+  sales = bytes.try_decode<List<Record>>(found) else panic("it didn't decode")
+  expect sales.map(sale => sale.quote(0, 1).cash()) == [100, 100]
 }

@@ -253,3 +253,12 @@ proof fn taxes_are_the_same(
 
   claim others == taxes
 }
+
+// The prover sees that `cash()` can't overflow here, and doesn't in the middle of a loop.
+fn cash_handed(refund: Amounts) -> Cents {
+  proved require total_of(refund) <= Int.max_value() and 0 <= cash_of(refund) <= Int.max_value()
+  claim result == cash_of(refund)
+  claim never panics
+
+  refund.cash()
+}

@@ -131,6 +131,7 @@ proof fn refund_comes_off_its_item(
 pub proof fn new_record_holds_all_the_cash(record: Record) {
   claim if every line in record.lines { line.returned == 0 } {
     record.cash_held() == nearest_cash(order_cost(record.lines, record.taxes), record.cash_step)
+      and record.cash_drift() == 0
   }
 
   totals_left_are_bounded(record.lines, record.taxes)
