@@ -367,3 +367,64 @@ test "a record that was saved before included tax loads, and refunds as it did" 
   expect refund == Amounts { price: 577, taxes: [36, 0], included: [] }
   expect refund.total() == 613 and refund.net() == 577
 }
+
+// Returns one item's next refund as releases before drift did, and saves the record as they would.
+fn refund_as_before(saved: [u8], item: Size, edit held: Int) -> List<u8> {
+  var record = Record.from_bytes(saved)
+  total = record.refund(item, 1).total()
+  step = record.cash_step
+  left = List.filled_by(record.lines.size, at => {
+    Int(record.quote(at, record.lines[at].remaining()).total())
+  })
+
+  held -= plain.cash_back(total, held, 0, left, step)
+  body = bytes.encode(CashLooseRecord {
+    lines: record.lines.map(line => {
+      LooseLine { price: line.price, quantity: line.quantity, returned: line.returned }
+    }),
+    cash_step: step,
+    leeway: LooseLeeway {
+      spare: held / step - left.sum(cents => cents / step),
+      uneven: left.count(cents => cents % step != 0),
+    },
+  })
+
+  body + crc.crc32c(0, body).le_bytes()
+}
+
+// An item's units all round the same way, so the old rule often drifts by several steps, up or
+// down.
+test "any older record follows the rule, drifts no further, and returns all the cash" (seed: u64) {
+  var rng = random.new(seed)
+  step = 2 + rng.below(9)
+  lines = List.filled_by(1 + rng.below(20), _ => {
+    quantity = 1 + rng.below(12)
+    Line { price: quantity * rng.below(3 * step) + rng.below(3), quantity }
+  })
+
+  var record = record_of(lines, [], cash_step: step), returns = List<Size>()
+  for item, line in lines { returns.grow_by(line.quantity, item) }
+
+  var saved = record.to_bytes(), held = Int(record.paid().cash())
+  earlier = rng.below(returns.size + 1)
+  for item in returns[..earlier] { saved = refund_as_before(saved, item, edit held) }
+
+  record = Record.from_bytes(saved)
+  var left = lines.map(line => Int(line.price))
+  for item, line in record.lines {
+    left[item] -= plain.nearest(line.price, line.returned, line.quantity)
+  }
+
+  var drift = (record.paid().cash() - held) - (record.paid().total() - left.sum())
+  rng.shuffle(edit returns[earlier..])
+  for item in returns[earlier..] {
+    refund = record.refund(item, 1)
+    left[item] -= refund.total()
+    expect refund.cash() == plain.cash_back(refund.total(), held, drift, left, step)
+    expect (drift + refund.cash_rounding).abs() <= max(drift.abs(), step - 1)
+    drift += refund.cash_rounding
+    held -= refund.cash()
+  }
+
+  expect held == 0
+}
