@@ -286,6 +286,7 @@ pub fn cash_and_total_paid_back(edit record: Record, requests: [Request]) -> (In
   var cash = 0, total = 0
   proof new_record_holds_all_the_cash(record)
   for request in requests {
+    // The gap is the record's drift, which starts at 0, and no refund takes that to a whole step.
     invariant record.cash_step == step and -step < cash - total < step
     invariant cash - total == record.cash_drift()
 

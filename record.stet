@@ -552,6 +552,8 @@ pub fn Record.refund(edit self, item: Int, quantity: Int) -> Amounts fails Refun
   }
 
   @lines[item].returned += quantity
+
+  // The totals left fall by the refund's total and the cash held by its cash, so the drift follows.
   prove order_cost(@lines, @taxes) == order_cost(lines, @taxes)
   prove totals_left(@lines, @taxes).sum() == totals_left(lines, @taxes).sum() - total_of(amounts)
   prove @cash_step == 1
