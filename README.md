@@ -205,6 +205,12 @@ so read those against your own rules. The proofs assume std's claims, and that m
 out. They follow one copy of a record, and can't stop a caller from refunding from an old one. Your
 program's `stet prove` repeats a few of them, which took about 10 s the first time.
 
+**A program that says `must not panic` can't use the package.** That line has Stet prove the
+package's guards again, without the claims that show they never fail, so `stet prove` reports
+`allocate`, `from_bytes` and `refund` as able to panic. `must only panic explicitly` works. So does
+`claim never panics` on a function of yours that prices, saves, loads and refunds, as in
+test/caller.sh, though `cash()` and `net()` may need proof steps there.
+
 **Checked on every call.** The smallest remainder that wins a cent is found by a search that isn't
 proved. If its answer fails a check, a proved sort finds the right one, so a mistake there could
 only cost time. The ranges of the items, rates, steps and amounts that you build are checked too. On
