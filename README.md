@@ -239,6 +239,19 @@ item to the record. A cash step over 1 about doubles `allocate` and `quote`, mak
 two to four times as long, and adds 15 to 21 bytes to these records.
 
 A rule, or each rate of an included one, takes time in proportion to the items that it covers, as
-long as the order has few tax names. A record holds a number for every item under every name, so
-10,000 items that each have their own take 212 MB. A tax rule also searches the names before it, so
-100,000 names take 5 s.
+long as the order has few tax names. A tax rule also searches the names before it, so 100,000 names
+take 5 s.
+
+## Memory
+A record holds a number for every item under every tax name, whether or not the tax covers it. So
+**plan on 8 bytes times the items times the names,** or 9 for an included tax's name. The saved form
+takes 1 to 8 bytes for each number, depending on the amounts, and 1 more for an included tax. A
+loaded record can take up to twice as much as a new one.
+
+These are the peaks for 10,000 items of a few dollars that each have their own tax name.
+
+| | Added taxes | Included taxes |
+|-|-:|-:|
+| Pricing | 810 MB | 910 MB |
+| Pricing and saving | 910 MB | 1,110 MB |
+| Loading too, with the first record still held | 2,220 MB | 2,540 MB |
