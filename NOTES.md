@@ -22,7 +22,8 @@ None.
 12. After any series of refunds on a new order, the cash that the customer has had is less than a
     step from the totals refunded. An older record that's a step or more out drifts no further.
 13. Saving and loading a record between refunds changes none of them.
-14. A refund takes no longer on a large order than on a small one, apart from the case below.
+14. A refund takes no longer on a large order than on a small one, apart from the first refund of a
+    record that's decoded from an older release's `bytes.encode` (README.md, Speed).
 
 ## Other rules
 - Returning a quantity of 0 is allowed, and pays nothing.
@@ -44,5 +45,3 @@ None.
   come to before a later discount.
 - A refund whose total is a whole number of steps is paid as it is, however far the order has
   drifted, since any other step would break rule 10.
-- A cash record that an older release saved by `bytes.encode`, and not by `to_bytes`, is decoded
-  without its drift. Its first refund, and any quote before that, looks at every item to find it.

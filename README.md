@@ -134,7 +134,7 @@ total in just two cases,** and never in an order's first refund:
   what remains of the items with each rounded down, or more than with each rounded up. Above, a
   second 105 would pay back 210 of 205.
 - The nearest step would leave the drift a whole step or more from 0, and the other would leave it
-  closer. So five sweets at 2 cents, returned one at a time, refund 0, 0, 5, 0 and 5.
+  closer. So 2-cent sweets that come back one at a time refund 0, 0, 5, 0 and 5, and not 0 each.
 
 The customer is then always less than a step from the totals refunded, and has had exactly the cash
 that they paid once everything is back. Drift is counted over the order, and not for each item, so a
@@ -218,11 +218,11 @@ an `Amounts` of your own, `total()` and `cash()` panic if they overflow, and `ne
 they would be negative.
 
 **Only tested.** The errors' messages, the defaults (such as rounding half up), that the checksum
-notices damage, that the saved forms don't change, that older records load, and that a million items
-are priced in good time. The tests also compare whole orders, and their refusals, with a plain
-version in plain.tests. On orders of up to three items and 7 cents, they check that a refund misses
-the nearest step only where it would drift by a step, or where no way of rounding the rest could be
-sure to keep the cash exact.
+notices damage, that the saved forms don't change, that older records load with the drift that their
+refunds left, and that a million items are priced and refunded in good time. The tests also compare
+whole orders, and their refusals, with a plain version in plain.tests. On orders of up to three
+items and 7 cents, they check that a refund misses the nearest step only where it would drift by a
+step, or where no way of rounding the rest could be sure to keep the cash exact.
 
 ## Speed
 These are from bench/main.stet, on one core of a Xeon, with six rules of which three are taxes.
@@ -237,6 +237,10 @@ Build it with `stet build bench/main.stet -o tmp/bench`.
 Adding an included rule with two rates on every item about doubles the times, and adds 4 bytes an
 item to the record. A cash step over 1 about doubles `allocate` and `quote`, makes `from_bytes` take
 two to four times as long, and adds 15 to 21 bytes to these records.
+
+A refund takes no longer on a large order than on a small one. The exception is a cash record that
+you decoded from an earlier release's `bytes.encode`, whose first refund, and any quote before that,
+looks at every item. `from_bytes` has no such cost.
 
 A rule, or each rate of an included one, takes time in proportion to the items that it covers, as
 long as the order has few tax names. A tax rule also searches the names before it, so 100,000 names
