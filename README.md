@@ -44,8 +44,8 @@ Keep the bytes where customers can't change them, and not on a receipt. The chec
 accidents, but anyone can edit a record and work out a new one. Only `to_bytes` adds it: a `Record`
 that you save by `bytes.encode`, or inside a type of your own, has none.
 
-`to_bytes` writes a record just as earlier releases did, so one can load it if it knows cash steps or
-the step is 1, and knows included tax or there is none. This release loads all of their records,
+`to_bytes` writes a record just as earlier releases did, so one can load it if it knows cash steps
+or the step is 1, and knows included tax or there is none. This release loads all of their records,
 with a step of 1 if they had no step.
 
 Earlier releases refuse any record that this one saves by `bytes.encode`. They also refuse one with
