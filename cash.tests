@@ -1,6 +1,5 @@
+import ./helpers { most }
 import ./plain
-
-const most = Int.max_value()
 
 test nearest_rounding {
   100, 5         => 0
@@ -14,7 +13,7 @@ test nearest_rounding {
 }
 
 // Returns the cash for each item, as they come back whole and in order.
-fn cash_back(totals: [Cents], step: Positive) -> List<Int> {
+fn cash_for_each_item(totals: [Cents], step: Positive) -> List<Int> {
   var leeway = leeway_of(totals, step), back = List<Int>(), drift = 0
   for total in totals {
     (rounding, next) = leeway.round(total, total, drift, step)
@@ -27,11 +26,11 @@ fn cash_back(totals: [Cents], step: Positive) -> List<Int> {
 }
 
 test "a refund goes to the farther step only to settle the order or to limit its drift" {
-  expect cash_back([103, 103], 5) == [105, 100]
-  expect cash_back([102, 102], 5) == [100, 105]
-  expect cash_back([102, 102, 102, 100], 5) == [100, 100, 105, 100]
-  expect cash_back([102, 102, 102, 103, 103, 103], 5) == [100, 100, 105, 105, 105, 100]
-  expect cash_back([3, 3, 3, 3, 3], 5) == [5, 5, 0, 5, 0]
+  expect cash_for_each_item([103, 103], 5) == [105, 100]
+  expect cash_for_each_item([102, 102], 5) == [100, 105]
+  expect cash_for_each_item([102, 102, 102, 100], 5) == [100, 100, 105, 100]
+  expect cash_for_each_item([102, 102, 102, 103, 103, 103], 5) == [100, 100, 105, 105, 105, 100]
+  expect cash_for_each_item([3, 3, 3, 3, 3], 5) == [5, 5, 0, 5, 0]
 }
 
 // Whether some way of rounding could pay back exactly `cash`, whatever refunds are asked for. It

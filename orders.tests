@@ -1,6 +1,7 @@
 // Tries whole random orders, from pricing to the last refund.
 
 import random { Rng }
+import ./helpers { most }
 import ./plain
 import ./refunds {
   Action, Amounts, Damaged, IncludedRate, IncludedRates, Item, Positive, Rate, Record, Rule, Scope,
@@ -220,7 +221,6 @@ test "any order ends as it does in the plain version" (
 // The orders cost the largest Int, give or take a cent or two, or half of it. A rule may have two
 // faults, and so may an order.
 test "every three rules at the limits end as they do in the plain version" {
-  most = Int.max_value()
   half = IncludedRate { name: "state", parts: most / 2 }
   actions: List<Action> = [
     :amount_off(1),

@@ -1,6 +1,5 @@
 import random
-
-const most = Int.max_value()
+import ./helpers { most }
 
 fn expect_exact(amount: Cents, numerator: NonNegative, denominator: Positive) {
   product = i128(amount) * numerator

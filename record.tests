@@ -1,5 +1,6 @@
 import codec
 import random
+import ./helpers { from_hex, most, on }
 import ./plain
 
 // A drink, and 1,000 g of salad.
@@ -64,7 +65,7 @@ test "a refund that's refused says why, and changes nothing" {
   expect record.refund(-1, 1) fails :no_such_item(-1)
   expect record.refund(1, -1) fails :negative_quantity(-1)
   expect record.refund(1, 401) fails :too_many(400)
-  expect record.refund(1, Int.max_value()) fails :too_many(400)
+  expect record.refund(1, most) fails :too_many(400)
   expect record == before
 }
 
@@ -82,7 +83,6 @@ test "returning nothing pays nothing" {
 }
 
 test "the largest price and quantity don't overflow" {
-  most = Int.max_value()
   var record = record_of([Line { price: most, quantity: most - 1 }], [])
   expect record.refund(0, most - 2).price == most - 1
   expect record.refund(0, 1).price == 1
@@ -106,8 +106,6 @@ test "portions match the plain version" (price: u32, tax: u16, portions: List<u3
 
   expect price_back == price and tax_back == tax
 }
-
-fn on(amount: Cents, net: Cents) -> IncludedAmount { IncludedAmount { amount, net } }
 
 test "an included tax is charged on the net of just the items that it covers" {
   var record = shopping()
@@ -159,7 +157,7 @@ test "included taxes of any size come back as in the plain version" (
   portions: List<u32>,
 ) {
   var rng = random.new(seed), shares = List<Int>()
-  price = Int.max_value() >> rng.below(63)
+  price = most >> rng.below(63)
   for _ in 0..rng.below(5) { shares.push(rng.below(price - shares.sum())) }
   expect_plain_included(price, shares, portions.map(grams => Int(grams)) + [1])
 }
@@ -201,21 +199,21 @@ test "the saved form doesn't change" {
   saved = "820e4dd8c7a202df30e9b9457374617465420c4144736f6461421400"
     + "a2036e4e78a5aac418c7000119e8030019e8032fe1caa4"
   expect codec.hex(lunch().to_bytes()) == saved
-  expect codec.from_hex(saved) is some(found) and Record.from_bytes(found) == lunch()
+  expect Record.from_bytes(from_hex(saved)) == lunch()
 }
 
 test "the saved form with included taxes doesn't change" {
   saved = "830e4d62acd8c760a203df30e9b937c9435641544321000043010000447a65726f4300000043000100"
     + "a3036e4e78a5aac418c60002192c01000118550001cc440a8b"
   expect codec.hex(shopping().to_bytes()) == saved
-  expect codec.from_hex(saved) is some(found) and Record.from_bytes(found) == shopping()
+  expect Record.from_bytes(from_hex(saved)) == shopping()
 }
 
 test "the saved form with a cash step doesn't change" {
   saved = "857e03dc360e4d62acd8c70582aa134f3a0201a102df30e9b945737461746542030360"
     + "a2036e4e78a5aac418640001186400012b109481"
   expect codec.hex(teas().to_bytes()) == saved
-  expect codec.from_hex(saved) is some(found) and Record.from_bytes(found) == teas()
+  expect Record.from_bytes(from_hex(saved)) == teas()
 }
 
 test "a record that a caller encoded before cash steps still decodes" {
@@ -250,7 +248,6 @@ fn forged(line: LooseLine, shares: [Int]) -> List<u8> {
 }
 
 test "an impossible record is refused even with a good checksum" {
-  most = Int.max_value()
   expect Record.from_bytes(forged(LooseLine {}, [most - 5])).paid().total() == most
 
   saved = each(
@@ -283,7 +280,7 @@ fn forged_with(included: [LooseIncluded]) -> List<u8> {
 
 test "impossible included taxes are refused even with a good checksum" {
   three = LooseIncluded { shares: [3] }
-  largest = LooseIncluded { shares: [Int.max_value()] }
+  largest = LooseIncluded { shares: [most] }
   expect Record.from_bytes(forged_with([three, LooseIncluded { shares: [2] }])).included.size == 2
 
   saved = each(
@@ -318,7 +315,7 @@ fn forged_cash(line: LooseLine, cash_step: Int, spare: Int, uneven: Int) -> List
 
 test "impossible cash is refused even with a good checksum" {
   eight = LooseLine { price: 8 }
-  largest = LooseLine { price: Int.max_value() }
+  largest = LooseLine { price: most }
   expect Record.from_bytes(forged_cash(eight, 5, 1, 1)).quote(0, 2).cash() == 10
   expect Record.from_bytes(forged_cash(largest, 5, 0, 1)).paid().cash_rounding == -2
 
@@ -357,7 +354,7 @@ test "a record that a caller encoded is refused if its drift is wrong" {
 test "a record that was saved before included tax loads, and refunds as it did" {
   saved = "820e4dd8c7a202df30e9b945737461746543240e2344736f646143000700"
     + "a3036e4e78a5aac4194102000118de0002193802186419b5014e25312f"
-  var record = Record.from_bytes(codec.from_hex(saved) else panic("it isn't hex"))
+  var record = Record.from_bytes(from_hex(saved))
   expect record.lines.map(line => (line.price, line.remaining()))
     == [(577, 1), (222, 2), (568, 337)]
   expect record.taxes.map(tax => tax.name) == ["state", "soda"] and record.included.is_empty()

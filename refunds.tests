@@ -1,10 +1,8 @@
-const most = Int.max_value()
+import ./helpers { added_tax, items_at, most }
 
-fn allocated(prices: [Cents], rules: [Rule]) -> Allocation {
-  allocate(prices.map(price => Item { price }), rules)
-}
+fn allocated(prices: [Int], rules: [Rule]) -> Allocation { allocate(items_at(prices), rules) }
 
-fn prices_after(prices: [Cents], rules: [Rule]) -> List<Cents> {
+fn prices_after(prices: [Int], rules: [Rule]) -> List<Cents> {
   allocated(prices, rules).record.lines.map(line => line.price)
 }
 
@@ -95,16 +93,12 @@ test "an order may come to the largest Int, and no more" {
   expect allocated([most, 1], []) fails :too_large
 }
 
-fn tax(name: Str, percent: NonNegative, scope: Scope = :all) -> Rule {
-  Rule { action: :tax(name, Rate { parts: percent }), scope }
-}
-
 test "a bundle is taxed at each of its items' rates, and its drink can be refunded alone" {
   // The saving of 198 is 99.17, 49.42 and 49.42, and the taxes are 52.5 and 47.5.
   rules = [
     Rule { action: :bundle_price(1000) },
-    tax("food", 7, :only([0, 1])),
-    tax("drink", 19, :only([2])),
+    added_tax("food", 7, :only([0, 1])),
+    added_tax("drink", 19, :only([2])),
   ]
 
   allocation = allocated([600, 299, 299], rules)
@@ -117,22 +111,22 @@ test "a bundle is taxed at each of its items' rates, and its drink can be refund
 
 test "a discount lowers only the taxes that come after it" {
   coupon = Rule { action: :amount_off(500) }
-  paid = allocated([1000], [tax("early", 10), coupon, tax("late", 10)]).record.paid()
+  paid = allocated([1000], [added_tax("early", 10), coupon, added_tax("late", 10)]).record.paid()
   expect paid == Amounts { price: 500, taxes: [100, 50] }
 }
 
 test "an item that became free after its tax still refunds the tax" {
-  var sale = allocated([1000], [tax("state", 10), Rule { action: :amount_off(5000) }]).record
+  var sale = allocated([1000], [added_tax("state", 10), Rule { action: :amount_off(5000) }]).record
   expect sale.refund(0, 1) == Amounts { price: 0, taxes: [100] }
 }
 
 test "a tax's leftover cent follows the exact tax on each item" {
   // The exact taxes are 0.3 and 10.2. A split of the rounded 11 cents would give 0.31 and 10.69.
-  expect allocated([3, 102], [tax("state", 10)]).record.taxes[0].shares == [1, 10]
+  expect allocated([3, 102], [added_tax("state", 10)]).record.taxes[0].shares == [1, 10]
 }
 
 test "rules with one name add up to one tax" {
-  rules = [tax("state", 5, :only([0])), tax("city", 1), tax("state", 10)]
+  rules = [added_tax("state", 5, :only([0])), added_tax("city", 1), added_tax("state", 10)]
   expect allocated([100, 200], rules).record.taxes
     == [Tax { name: "state", shares: [15, 20] }, Tax { name: "city", shares: [1, 2] }]
 }
@@ -141,24 +135,26 @@ test "taxes whose names are only alike stay apart" {
   other = each("state_liquor", "upstate", "stat", "State", "state ", "slate", "")
   state = Tax { name: "state", shares: [50] }
   alike = Tax { name: other, shares: [60] }
-  expect allocated([1000], [tax(other, 6), tax("state", 5)]).record.taxes == [alike, state]
-  expect allocated([1000], [tax("state", 5), tax(other, 6)]).record.taxes == [state, alike]
+  expect allocated([1000], [added_tax(other, 6), added_tax("state", 5)]).record.taxes
+    == [alike, state]
+  expect allocated([1000], [added_tax("state", 5), added_tax(other, 6)]).record.taxes
+    == [state, alike]
 }
 
 test "an order may have any number of taxes" {
-  rules = List.filled_by(300, percent => tax("tax {percent}", percent))
+  rules = List.filled_by(300, percent => added_tax("tax {percent}", percent))
   expect allocated([100], rules).record.paid().taxes == List<Cents>.filled_by(300, cents => cents)
 }
 
 test "a discount makes room in the total for a later tax, but not for an earlier one" {
   discount = Rule { action: each(Action.bundle_price(100), :amount_off(most - 100)) }
-  expect allocated([most], [discount, tax("state", 10)]).record.paid()
+  expect allocated([most], [discount, added_tax("state", 10)]).record.paid()
     == Amounts { price: 100, taxes: [10] }
-  expect allocated([most], [tax("state", 10), discount]) fails :too_large
+  expect allocated([most], [added_tax("state", 10), discount]) fails :too_large
 }
 
 test "a tax may be over 100%, if the total fits" {
-  expect allocated([most / 7], [tax("tobacco", 600)]).record.paid().total() == most
-  expect allocated([most / 7], [tax("tobacco", 601)]) fails :too_large
-  expect allocated([most], [tax("tobacco", most)]) fails :too_large
+  expect allocated([most / 7], [added_tax("tobacco", 600)]).record.paid().total() == most
+  expect allocated([most / 7], [added_tax("tobacco", 601)]) fails :too_large
+  expect allocated([most], [added_tax("tobacco", most)]) fails :too_large
 }

@@ -2,15 +2,10 @@
 
 import bytes
 import codec
+import ./helpers { added_tax, from_hex, included_tax, items_at, most, on }
 import ./refunds {
   Amounts, IncludedAmount, IncludedRate, IncludedRates, Item, Positive, Rate, Record, Rule,
   allocate,
-}
-
-const most = Int.max_value()
-
-fn vat() -> Rule {
-  Rule { action: :included_tax(IncludedRates { rates: [IncludedRate { name: "VAT", parts: 20 }] }) }
 }
 
 fn sold(price: Int, cash_step: Positive, rules: [Rule] = []) -> Record {
@@ -34,7 +29,7 @@ test "a meal is rounded after its taxes, and its saved record keeps the step" {
     Rule { action: :bundle_price(799), scope: :only([0, 1]) },
     Rule { action: :amount_off(200) },
     Rule { action: :tax("state", Rate { parts: 625, per: 10_000 }) },
-    Rule { action: :tax("soda", Rate { parts: 3 }), scope: :only([1]) },
+    added_tax("soda", 3, :only([1])),
   ]
 
   allocation = allocate(items, rules, cash_step: 5)
@@ -61,10 +56,10 @@ test "halfway between two steps goes up" {
 }
 
 test "the rounding isn't part of an included tax or its net" {
-  sale = sold(99, 5, [vat()])
+  sale = sold(99, 5, [included_tax("VAT", 20)])
   var loaded = Record.from_bytes(sale.to_bytes())
   for amounts in [sale.paid(), loaded.refund(0, 1)] {
-    expect amounts.total() == 99 and amounts.included == [IncludedAmount { amount: 17, net: 82 }]
+    expect amounts.total() == 99 and amounts.included == [on(17, 82)]
     expect_cash(amounts, 100, 1)
   }
 }
@@ -80,21 +75,23 @@ test "the cash may come to the largest Int, and no more" {
 test "any other fault comes before cash that's too large" {
   too_generous = Rule { action: :percent_off(Rate { parts: 101 }) }
   expect sold(most, 10, [too_generous]) fails :over_100_percent(0)
-  expect sold(most, 10, [vat(), vat()]) fails :already_included(1)
+  expect sold(most, 10, [included_tax("VAT", 20), included_tax("VAT", 20)]) fails :already_included(
+    1
+  )
 }
 
 test "with no step the cash is the total, and the record is saved as it was before" {
-  var sale = allocate([Item { price: 198, quantity: 2 }], [vat()]).record
+  var sale = allocate([Item { price: 198, quantity: 2 }], [included_tax("VAT", 20)]).record
   expect_cash(sale.paid(), 198, 0)
   expect_cash(sale.refund(0, 1), 99, 0)
 
   saved = "830e4d62acd8c760a103df30e9b937c94356415441214101a1036e4e78a5aac418c601023cc37407"
   expect codec.hex(sale.to_bytes()) == saved
 
-  var loaded = Record.from_bytes(codec.from_hex(saved) else panic("it isn't hex"))
+  var loaded = Record.from_bytes(from_hex(saved))
   expect loaded.cash_step == 1
   second = loaded.refund(0, 1)
-  expect second.cash() == 99 and second.included == [IncludedAmount { amount: 16, net: 83 }]
+  expect second.cash() == 99 and second.included == [on(16, 83)]
 }
 
 test "the largest price and step return the cash just once, whatever the portions" {
@@ -140,8 +137,8 @@ test "cheap sweets don't come back for more than they cost" {
 }
 
 test "drift is counted over the whole of an ordinary meal" {
-  items = [549, 189, 249, 429, 349, 129].map(price => Item { price })
-  rules = [Rule { action: :amount_off(100) }, Rule { action: :tax("HST", Rate { parts: 13 }) }]
+  items = items_at([549, 189, 249, 429, 349, 129])
+  rules = [Rule { action: :amount_off(100) }, added_tax("HST", 13)]
   meal = allocate(items, rules, cash_step: 5)
   expect meal.rule_amounts == [100, 233]
   expect meal.record.paid().total() == 2027 and meal.record.paid().cash() == 2025
@@ -164,7 +161,7 @@ fn drifted_bytes() -> List<u8> {
   saved = "857e03dc360e4d62acd8c70582aa134f3a0a066060ab036e4e78a5aac418280a141865000118650001"
     + "1865000118650001186500011865000118650001186500011865000118650001"
     + "6c89c8ca"
-  codec.from_hex(saved) else panic("it isn't hex")
+  from_hex(saved)
 }
 
 test "a record that had already drifted catches up, and returns all the cash" {
@@ -209,7 +206,6 @@ test "a list of records that a caller encoded before drift was kept still decode
   saved = "a2057e03dc360e4d62acd8c7"
     + "0582aa134f3a01006060a1036e4e78a5aac418ce0102"
     + "0582aa134f3a01006060a1036e4e78a5aac418ce0102"
-  found = codec.from_hex(saved) else panic("it isn't hex")
-  sales = bytes.try_decode<List<Record>>(found) else panic("it didn't decode")
+  sales = bytes.try_decode<List<Record>>(from_hex(saved)) else panic("it didn't decode")
   expect sales.map(sale => sale.quote(0, 1).cash()) == [100, 100]
 }

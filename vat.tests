@@ -1,34 +1,24 @@
 // Orders whose prices include tax, with the answers that the owner gave.
 
+import ./helpers { added_tax, included_tax, items_at, most, on }
 import ./refunds {
   Amounts, IncludedAmount, IncludedRate, IncludedRates, Item, OrderError, Rate, Record, Rule, Scope,
   allocate,
 }
 
-const most = Int.max_value()
-
-fn items_at(prices: [Int]) -> List<Item> { prices.map(price => Item { price }) }
-
 fn rule_of(tax: IncludedRates, scope: Scope = :all) -> Rule {
   Rule { action: :included_tax(tax), scope }
 }
-
-fn included(name: Str, percent: Int, scope: Scope = :all) -> Rule {
-  rule_of(IncludedRates { rates: [IncludedRate { name, parts: percent }] }, scope)
-}
-
-fn added(name: Str, percent: Int, scope: Scope = :all) -> Rule {
-  Rule { action: :tax(name, Rate { parts: percent }), scope }
-}
-
-fn on(amount: Int, net: Int) -> IncludedAmount { IncludedAmount { amount, net } }
 
 fn expect_amounts(amounts: Amounts, total: Int, net: Int, taxes: [IncludedAmount]) {
   expect amounts.total() == total and amounts.net() == net and amounts.included == taxes
 }
 
 test "a meal's taxes come out of its final prices, wherever their rules stand" {
-  taxes: List<Rule> = [included("VAT 7", 7, :only([0, 2])), included("VAT 19", 19, :only([1]))]
+  taxes: List<Rule> = [
+    included_tax("VAT 7", 7, :only([0, 2])),
+    included_tax("VAT 19", 19, :only([1])),
+  ]
   discounts: List<Rule> = [
     Rule { action: :bundle_price(799), scope: :only([0, 1]) },
     Rule { action: :amount_off(200) },
@@ -47,7 +37,7 @@ test "a meal's taxes come out of its final prices, wherever their rules stand" {
 }
 
 test "two colas come back one at a time, with the record saved in between" {
-  var sale = allocate([Item { price: 198, quantity: 2 }], [included("VAT", 20)]).record
+  var sale = allocate([Item { price: 198, quantity: 2 }], [included_tax("VAT", 20)]).record
   expect_amounts(sale.paid(), 198, 165, [on(33, 165)])
   expect_amounts(sale.refund(0, 1), 99, 82, [on(17, 82)])
   sale = Record.from_bytes(sale.to_bytes())
@@ -70,9 +60,9 @@ test "two rates in one rule are taken in turn" {
 
 test "an added tax sees the whole price, and is kept apart from an included one of its name" {
   rules = [
-    included("soda", 10, :only([0])),
-    added("state", 5),
-    added("soda", 5, :only([0])),
+    included_tax("soda", 10, :only([0])),
+    added_tax("state", 5),
+    added_tax("soda", 5, :only([0])),
     Rule { action: :amount_off(110), scope: :only([0]) },
   ]
 
@@ -92,9 +82,9 @@ test "an added tax sees the whole price, and is kept apart from an included one 
 
 test "a zero rate has a net, a shared name is one tax, and an item may be left out" {
   rules = [
-    included("zero", 0, :only([0])),
-    included("VAT", 20, :only([1])),
-    included("VAT", 20, :only([2])),
+    included_tax("zero", 0, :only([0])),
+    included_tax("VAT", 20, :only([1])),
+    included_tax("VAT", 20, :only([2])),
   ]
   var sale = allocate(items_at([300, 120, 120, 500]), rules).record
   expect sale.included.map(tax => tax.name) == ["zero", "VAT"]
@@ -117,7 +107,7 @@ test "two rates that round up don't take two cents from one" {
 }
 
 test "a portion that pays nothing returns no tax" {
-  var sale = allocate([Item { price: 2, quantity: 4 }], [included("VAT", 50)]).record
+  var sale = allocate([Item { price: 2, quantity: 4 }], [included_tax("VAT", 50)]).record
   expect_amounts(sale.paid(), 2, 1, [on(1, 1)])
   for (total, tax, net) in [(1, 1, 0), (0, 0, 0), (1, 0, 1), (0, 0, 0)] {
     expect_amounts(sale.refund(0, 1), total, net, [on(tax, net)])
@@ -125,7 +115,7 @@ test "a portion that pays nothing returns no tax" {
 }
 
 test "the largest price may include tax" {
-  var sale = allocate([Item { price: most, quantity: 2 }], [included("VAT", 20)]).record
+  var sale = allocate([Item { price: most, quantity: 2 }], [included_tax("VAT", 20)]).record
   expect sale.paid().included[0].amount == 1537228672809129301
   net = 3843071682022823253
   expect_amounts(sale.refund(0, 1), 4611686018427387904, net, [on(768614336404564651, net)])
@@ -143,8 +133,8 @@ test "an included rule is refused at its place in the list" {
   too_generous = Rule { action: :percent_off(Rate { parts: 101 }) }
   empty = rule_of(IncludedRates { rates: [] })
   expect amounts_of([
-    included("VAT", 20),
-    included("VAT", 5, :only([1])),
+    included_tax("VAT", 20),
+    included_tax("VAT", 5, :only([1])),
     too_generous,
   ]) fails :already_included(1)
   expect amounts_of([too_generous, empty]) fails :over_100_percent(0)
@@ -155,15 +145,20 @@ test "an included rule is refused at its place in the list" {
 }
 
 test "a rule's own faults count before an item that already includes tax" {
-  vat = included("VAT", 20)
+  vat = included_tax("VAT", 20)
   expect amounts_of([vat, rule_of(IncludedRates { rates: [] })]) fails :no_rates(1)
   expect amounts_of([vat, one_part_per(most)]) fails :rates_too_large(1)
 }
 
 test "an item is covered even if it's free or at 0%, and a scope may repeat it" {
   free = Rule { action: :bundle_price(0) }
-  expect amounts_of([free, included("zero", 0), included("VAT", 20)]) fails :already_included(2)
-  expect amounts_of([included("VAT", 25, :only([1, 1])), included("VAT", 25, :only([]))]) == [20, 0]
+  expect amounts_of([
+    free,
+    included_tax("zero", 0),
+    included_tax("VAT", 20),
+  ]) fails :already_included(2)
+  expect amounts_of([included_tax("VAT", 25, :only([1, 1])), included_tax("VAT", 25, :only([]))])
+    == [20, 0]
 }
 
 test "a refusal's message names the included rule" {
