@@ -1,11 +1,47 @@
-// Tries whole random orders, from pricing to the last refund.
+// Tries whole orders, most of them random, from pricing to the last refund.
 
 import random { Rng }
-import ./helpers { most }
+import ./helpers { added_tax, included_tax, most }
 import ./plain
 import ./refunds {
   Action, Amounts, Damaged, IncludedRate, IncludedRates, Item, Positive, Rate, Record, Rule, Scope,
   allocate,
+}
+
+test "an order with a coupon, both kinds of tax and a cash step comes back in portions" {
+  items = [
+    Item { price: 649 },
+    Item { price: 498, quantity: 2 },
+    Item { price: 568, quantity: 437 },
+  ]
+  rules = [
+    Rule { action: :amount_off(200) },
+    included_tax("VAT", 20),
+    added_tax("soda", 3, :only([1])),
+  ]
+  allocation = allocate(items, rules, cash_step: 5)
+  expect allocation.rule_amounts == [200, 253, 13]
+
+  var sale = allocation.record
+  expect sale.lines.map(line => line.price) == [573, 440, 502]
+  expect sale.paid().total() == 1528 and sale.paid().cash() == 1530 and sale.paid().net() == 1262
+
+  returns = [
+    (2, 100, 115, 0, 19, 96, 115),
+    (1, 1, 220, 7, 37, 183, 225),
+    (2, 100, 115, 0, 19, 96, 115),
+    (1, 1, 220, 6, 36, 184, 225),
+    (0, 1, 573, 0, 96, 477, 575),
+    (2, 237, 272, 0, 46, 226, 275),
+  ]
+
+  is_saved_each_time = each(false, true)
+  for (item, quantity, price, soda, vat, net, cash) in returns {
+    refund = sale.refund(item, quantity)
+    expect refund.price == price and refund.taxes == [soda] and refund.included[0].amount == vat
+    expect refund.net() == net and refund.cash() == cash
+    if is_saved_each_time { sale = Record.from_bytes(sale.to_bytes()) }
+  }
 }
 
 const tax_names: List<Text> = ["state", "State", "state_liquor", "upstate", ""]

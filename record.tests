@@ -69,6 +69,11 @@ test "a refund that's refused says why, and changes nothing" {
   expect record == before
 }
 
+test "a missing item is reported before a negative quantity" {
+  var record = record_of([Line { price: 500, quantity: 1 }], [])
+  expect record.refund(1, -1) fails reason and "{reason}" == "the order has no item 1"
+}
+
 test "a refusal's message names the item or the quantity" {
   expect "{RefundError.no_such_item(7)}" == "the order has no item 7"
   expect "{RefundError.no_such_item(-1)}" == "the order has no item -1"

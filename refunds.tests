@@ -158,3 +158,18 @@ test "a tax may be over 100%, if the total fits" {
   expect allocated([most / 7], [added_tax("tobacco", 601)]) fails :too_large
   expect allocated([most], [added_tax("tobacco", most)]) fails :too_large
 }
+
+test "each discount is spread by itself" {
+  expect prices_after([600, 400], List.filled(10, Rule { action: :amount_off(1) })) == [590, 400]
+  expect prices_after([600, 400], [Rule { action: :amount_off(10) }]) == [594, 396]
+}
+
+test "each rule of a tax is rounded by itself" {
+  prices = List.filled(10, 110)
+  together = allocated(prices, [added_tax("state", 5)]).record
+  expect together.paid().taxes == [55]
+  expect together.taxes[0].shares == [6, 6, 6, 6, 6, 5, 5, 5, 5, 5]
+
+  apart = allocated(prices, List.filled_by(10, item => added_tax("state", 5, :only([item])))).record
+  expect apart.paid().taxes == [60]
+}

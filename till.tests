@@ -209,3 +209,12 @@ test "a list of records that a caller encoded before drift was kept still decode
   sales = bytes.try_decode<List<Record>>(from_hex(saved)) else panic("it didn't decode")
   expect sales.map(sale => sale.quote(0, 1).cash()) == [100, 100]
 }
+
+test "several returns are quoted together by refunding from a copy" {
+  sale = basket(Item { price: 103 }, 1, 103)
+  saved = sale.to_bytes()
+  var trial = copy sale
+  expect trial.refund(0, 1).cash() == 105 and trial.refund(1, 1).cash() == 100
+  expect sale.quote(0, 1).cash() == 105 and sale.quote(1, 1).cash() == 105
+  expect sale.to_bytes() == saved
+}

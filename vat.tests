@@ -166,3 +166,20 @@ test "a refusal's message names the included rule" {
   expect "{OrderError.rates_too_large(0)}" == "rule 0's rates are too large"
   expect "{OrderError.already_included(1)}" == "rule 1 covers an item that already includes tax"
 }
+
+test "two equal rates can come to amounts that are a cent apart" {
+  rates = [IncludedRate { name: "central", parts: 9 }, IncludedRate { name: "state", parts: 9 }]
+  allocation = allocate(items_at([400]), [rule_of(IncludedRates { rates })])
+  expect allocation.rule_amounts == [61]
+
+  var sale = allocation.record
+  for amounts in [sale.paid(), sale.refund(0, 1)] {
+    expect_amounts(amounts, 400, 339, [on(31, 339), on(30, 339)])
+  }
+}
+
+test "a tax that covers no items is listed, as 0 on 0" {
+  var sale = allocate(items_at([500]), [included_tax("VAT", 20, :only([]))]).record
+  expect sale.included.map(tax => tax.name) == ["VAT"]
+  for amounts in [sale.paid(), sale.refund(0, 1)] { expect_amounts(amounts, 500, 500, [on(0, 0)]) }
+}
