@@ -200,8 +200,8 @@ Of a record:
   match, and never panics.
 
 **Where the proofs stop.** The claims on `allocate` take their meaning from pricing.stet and
-fair.stet, those on a refund from the definitions in record.stet, and those on cash from cash.stet,
-so read those against your own rules. The proofs assume std's claims, and that memory doesn't run
+fair.stet, those on a refund from the definitions in record/terms.stet, and those on cash from
+cash.stet, so read those against your own rules. The proofs assume std's claims, and that memory doesn't run
 out. They follow one copy of a record, and can't stop a caller from refunding from an old one. Your
 program's `stet prove` repeats a few of them, which took about 10 s the first time.
 

@@ -1,4 +1,4 @@
-// The lemmas for record.stet.
+// The lemmas for record.stet and its parts in record/.
 
 part of record
 
