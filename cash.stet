@@ -10,6 +10,9 @@ import ./ratio { Cents, NonNegative, Positive }
 // step, so all of the cash can be paid back as long as there are no more steps than items.
 pub data Leeway { spare: NonNegative = 0, uneven: NonNegative = 0 } where spare <= uneven
 
+// How a refund is rounded, which is its cash less its total, and the leeway that it leaves.
+pub data Rounded { cash_rounding: Int, leeway: Leeway }
+
 // The whole number of steps that's nearest to a total, in cents. Halfway goes up.
 pub spec fn nearest_cash(total: Int, step: Positive) -> Int {
   (2 * total + step) / (2 * step) * step
@@ -101,13 +104,12 @@ pub fn leeway_of(totals: [Cents], step: Positive) -> Leeway {
   }
 }
 
-// Returns the cash rounding for a refund of `total`, out of the `left` that remains of its item,
-// and the leeway after it. The nearest step is used unless the rest then couldn't add up, or the
-// order would drift too far.
-pub fn Leeway.round(self, total: Cents, left: Cents, drift: Int, step: Positive) -> (Int, Leeway) {
+// Rounds a refund of `total`, out of the `left` that remains of its item. The nearest step is used
+// unless the rest then couldn't add up, or the order would drift too far.
+pub fn Leeway.round(self, total: Cents, left: Cents, drift: Int, step: Positive) -> Rounded {
   require total <= left
   proved require Int(left % step != 0) <= @uneven < Int.max_value()
-  claim is_rounded(self, result.1, total + result.0, total, left, drift, step)
+  claim is_rounded(self, result.leeway, total + result.cash_rounding, total, left, drift, step)
   claim never panics
 
   over = total % step
@@ -116,11 +118,21 @@ pub fn Leeway.round(self, total: Cents, left: Cents, drift: Int, step: Positive)
   // The refund and what it leaves may both be rounded down, which can free one more step.
   spare = @spare + Int(left % step < over)
   goes_up = spare > uneven or (spare > 0 and prefers_up(total, drift, step))
-  (if goes_up { step - over } else { -over }, Leeway { spare: spare - Int(goes_up), uneven })
+  Rounded {
+    cash_rounding: if goes_up { step - over } else { -over },
+    leeway: Leeway { spare: spare - Int(goes_up), uneven },
+  }
 }
 
 // Whether a refund of `total` goes up, when the rest of the order could be settled either way.
 fn prefers_up(total: Cents, drift: Int, step: Positive) -> Bool {
   over = total % step
-  if nearest_rounding(total, step) > 0 { drift < over } else { over > 0 and drift <= over - step }
+  if nearest_rounding(total, step) > 0 {
+    // Up is nearest, and adds `step - over` to the drift. That has to leave it under a step.
+    drift < over
+  } else {
+    // Down is nearest, and takes `over` off the drift, so the refund goes up only if that would
+    // reach `-step`. A total with nothing over is on a step already, and is paid as it is.
+    over > 0 and drift <= over - step
+  }
 }

@@ -16,10 +16,10 @@ test nearest_rounding {
 fn cash_for_each_item(totals: [Cents], step: Positive) -> List<Int> {
   var leeway = leeway_of(totals, step), back = List<Int>(), drift = 0
   for total in totals {
-    (rounding, next) = leeway.round(total, total, drift, step)
-    back.push(total + rounding)
-    leeway = next
-    drift += rounding
+    rounded = leeway.round(total, total, drift, step)
+    back.push(total + rounded.cash_rounding)
+    leeway = rounded.leeway
+    drift += rounded.cash_rounding
   }
 
   back
@@ -58,7 +58,7 @@ fn expect_nearest_if_safe(left: [Cents], cash: Int, drift: Int, leeway: Leeway, 
     for total in 1..=whole {
       var rest = copy left
       rest[item] -= total
-      (rounding, next) = leeway.round(total, whole, drift, step)
+      Rounded { cash_rounding: rounding, leeway: next } = leeway.round(total, whole, drift, step)
       back = total + rounding
       expect back % step == 0 and rounding.abs() < step and 0 <= back <= cash
       expect (drift + rounding).abs() < step

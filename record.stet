@@ -5,7 +5,7 @@ part record/terms, record/payment, record/refund, record/rounding, record/saving
 import bytes { Bytes }
 import crc
 import ./cash {
-  Leeway, cash_for, cash_left, drifts_no_further, is_cash_back, leeway_of, nearest_cash,
+  Leeway, Rounded, cash_for, cash_left, drifts_no_further, is_cash_back, leeway_of, nearest_cash,
   nearest_rounding, uneven_count,
 }
 import ./ratio { Cents, Positive }

@@ -4,6 +4,11 @@
 part of cash
 
 // What `Leeway.round` does, in terms of the one item.
+//
+// The last two conditions limit the drift. A refund that goes up leaves it under a step, unless it
+// had to go up because the other spare steps fill every uneven item. One that goes down leaves it
+// over `-step`, unless it had no spare step to use. The rest of the order then all rounds the same
+// way as this refund, and `rounding_settles` shows from this that the limit holds even so.
 pub spec fn is_rounded(
   before: Leeway,
   after: Leeway,

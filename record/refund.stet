@@ -43,7 +43,10 @@ pub fn Record.quote(self, item: Int, quantity: Int) -> Amounts fails RefundError
   proof refund_comes_off_its_item(@lines, @taxes, item, quantity, amounts)
   proof totals_left_are_bounded(@lines, @taxes)
   prove total_of(amounts) <= total_left(@taxes, item, line) <= Int.max_value()
-  if @cash_step > 1 { amounts.cash_rounding = @round_cash(item, amounts.total()).0 }
+  if @cash_step > 1 {
+    amounts.cash_rounding = @round_cash(item, amounts.total()).cash_rounding
+  }
+
   proof if @cash_step == 1 {
     cash.step_of_one_settles(totals_left(@lines, @taxes), item, total_of(amounts))
   }
@@ -90,7 +93,7 @@ pub fn Record.refund(edit self, item: Int, quantity: Int) -> Amounts fails Refun
 
   if @cash_step > 1 {
     drift = @current_drift() + amounts.cash_rounding
-    @leeway = @round_cash(item, amounts.total()).1
+    @leeway = @round_cash(item, amounts.total()).leeway
     @drift = drift
   }
 

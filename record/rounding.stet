@@ -3,16 +3,23 @@
 part of record
 
 // Returns the cash rounding for a refund of `total` on an item, and the leeway after it.
-fn Record.round_cash(self, item: Size, total: Cents) -> (Int, Leeway) {
+fn Record.round_cash(self, item: Size, total: Cents) -> Rounded {
   spec totals = totals_left(@lines, @taxes)
   spec rest = totals.with_item_at(item, totals[item] - total)
 
   proved require @cash_step > 1 and item < @lines.size and total <= totals[item]
-  claim is_cash_back(total + result.0, total, @cash_held(), @cash_drift(), rest, @cash_step)
-  claim drifts_no_further(@cash_drift(), @cash_drift() + result.0, @cash_step)
-  claim result.1.uneven == uneven_count(rest, @cash_step)
-  claim cash_left(result.1, rest, @cash_step) == @cash_held() - (total + result.0)
-  claim 0 <= total + result.0 <= @cash_held()
+  claim is_cash_back(
+    total + result.cash_rounding,
+    total,
+    @cash_held(),
+    @cash_drift(),
+    rest,
+    @cash_step,
+  )
+  claim drifts_no_further(@cash_drift(), @cash_drift() + result.cash_rounding, @cash_step)
+  claim result.leeway.uneven == uneven_count(rest, @cash_step)
+  claim cash_left(result.leeway, rest, @cash_step) == @cash_held() - (total + result.cash_rounding)
+  claim 0 <= total + result.cash_rounding <= @cash_held()
   claim never panics
 
   proof totals_left_are_bounded(@lines, @taxes)
@@ -20,8 +27,8 @@ fn Record.round_cash(self, item: Size, total: Cents) -> (Int, Leeway) {
   rounded = @leeway.round(total, unrefunded(@taxes, item, @lines[item]), drift, @cash_step)
   proof cash.rounding_settles(
     @leeway,
-    rounded.1,
-    total + rounded.0,
+    rounded.leeway,
+    total + rounded.cash_rounding,
     total,
     drift,
     totals,
