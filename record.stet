@@ -34,8 +34,12 @@ pub data Amounts {
 pub data IncludedAmount { amount: Cents, net: Cents }
 
 // `drift` is the cash that has been refunded, less the totals. It's kept so that a refund needn't
-// look at the other items. It's none with a step of 1, and in a record that a caller decoded from
-// an older release's `bytes.encode`, until its next refund.
+// look at the other items. Read it through `kept_drift`, which says why it may be missing.
+//
+// Callers save this type, and their saved/ has a copy of its fields, its claims and the code that
+// those call: `checked_drift`, `cost_of`, `unrefunded`, `portion`, `running_total` and what they
+// use. After any edit to those, even a new name, each such caller has to run `stet accept`. Moving
+// one between this module's parts is safe.
 pub type Record {
   pub readonly lines: List<Line>,
   pub readonly taxes: List<Tax>,
@@ -118,9 +122,7 @@ internal fn record_of(
   claim result.cash_step == cash_step
   claim never panics
 
-  if cash_step == 1 { return Record { lines, taxes, included } }
-  proof totals_left_are_bounded(lines, taxes)
-  totals = List.filled_by(lines.size, item => unrefunded(taxes, item, lines[item]))
-  prove totals == totals_left(lines, taxes)
-  Record { lines, taxes, included, cash_step, leeway: leeway_of(totals, cash_step), drift: 0 }
+  var record = Record { lines, taxes, included }
+  record.set_cash_step(cash_step)
+  record
 }

@@ -30,27 +30,9 @@ pub fn Record.quote(self, item: Int, quantity: Int) -> Amounts fails RefundError
   claim never panics
   claim terminates
 
-  line = @lines.get(item) else fail :no_such_item(item)
-  if quantity < 0 { fail :negative_quantity(quantity) }
-  if quantity > line.remaining() { fail :too_many(line.remaining()) }
-
-  var amounts = Amounts {
-    price: portion(line.price, line, quantity),
-    taxes: @taxes.map(tax => portion(tax.shares[item], line, quantity)),
-    included: included_portions(@included, item, line, quantity),
-  }
-
-  proof refund_comes_off_its_item(@lines, @taxes, item, quantity, amounts)
+  var amounts = @amounts_due(item, quantity)
   proof totals_left_are_bounded(@lines, @taxes)
-  prove total_of(amounts) <= total_left(@taxes, item, line) <= Int.max_value()
-  if @cash_step > 1 {
-    amounts.cash_rounding = @round_cash(item, amounts.total()).cash_rounding
-  }
-
-  proof if @cash_step == 1 {
-    cash.step_of_one_settles(totals_left(@lines, @taxes), item, total_of(amounts))
-  }
-
+  amounts.cash_rounding = @round_cash(item, amounts).cash_rounding
   amounts
 }
 
@@ -84,30 +66,43 @@ pub fn Record.refund(edit self, item: Int, quantity: Int) -> Amounts fails Refun
   claim never panics
   claim terminates
 
-  amounts = @quote(item, quantity)
+  var amounts = @amounts_due(item, quantity)
   proof refund_comes_off_its_item(@lines, @taxes, item, quantity, amounts)
   proof totals_left_are_bounded(@lines, @taxes)
-  proof if @cash_step == 1 {
-    cash.step_of_one_settles(totals_left(@lines, @taxes), item, total_of(amounts))
-  }
-
-  if @cash_step > 1 {
-    drift = @current_drift() + amounts.cash_rounding
-    @leeway = @round_cash(item, amounts.total()).leeway
-    @drift = drift
-  }
-
+  back = @round_cash(item, amounts)
+  amounts.cash_rounding = back.cash_rounding
+  @leeway = back.leeway
+  @drift = back.drift
   @lines[item].returned += quantity
 
   // The totals left fall by the refund's total and the cash held by its cash, so the drift follows.
   prove order_cost(@lines, @taxes) == order_cost(lines, @taxes)
   prove totals_left(@lines, @taxes).sum() == totals_left(lines, @taxes).sum() - total_of(amounts)
-  prove @cash_step == 1
-    or cash_left(@leeway, totals_left(@lines, @taxes), @cash_step)
-      == (old self).cash_held() - cash_of(amounts)
-  prove @cash_step == 1
-    or drift_of(@leeway, @lines, @taxes, @cash_step)
-      == drift_of(old @leeway, lines, @taxes, @cash_step) + amounts.cash_rounding
+  prove cash_left(@leeway, totals_left(@lines, @taxes), @cash_step)
+    == (old self).cash_held() - cash_of(amounts)
+  prove drift_of(@leeway, @lines, @taxes, @cash_step)
+    == drift_of(old @leeway, lines, @taxes, @cash_step) + amounts.cash_rounding
+  amounts
+}
+
+// Checks a request, and returns its price and taxes, before any rounding to cash.
+inline fn Record.amounts_due(self, item: Int, quantity: Int) -> Amounts fails RefundError {
+  claim if succeeds {
+    total_of(result) <= total_left(@taxes, item, @lines[item]) <= Int.max_value()
+  }
+
+  line = @lines.get(item) else fail :no_such_item(item)
+  if quantity < 0 { fail :negative_quantity(quantity) }
+  if quantity > line.remaining() { fail :too_many(line.remaining()) }
+
+  amounts = Amounts {
+    price: portion(line.price, line, quantity),
+    taxes: @taxes.map(tax => portion(tax.shares[item], line, quantity)),
+    included: included_portions(@included, item, line, quantity),
+  }
+
+  proof refund_comes_off_its_item(@lines, @taxes, item, quantity, amounts)
+  proof totals_left_are_bounded(@lines, @taxes)
   amounts
 }
 

@@ -2,12 +2,45 @@
 
 part of record
 
-// Returns the cash rounding for a refund of `total` on an item, and the leeway after it.
-fn Record.round_cash(self, item: Size, total: Cents) -> Rounded {
+// What a record knows of its drift. The field can't say this alone, since callers save it, and it's
+// saved as none in both the first case and the last.
+// - `no_step`: the step is 1, so nothing is rounded, and neither a drift nor a leeway is kept.
+// - `known`: the step is larger, and this is the drift.
+// - `unknown`: the step is larger, and the record came from an older release's `bytes.encode`,
+//   which has no drift. It's worked out for each quote, and kept from the next refund on.
+type Drift = no_step | known(Int) | unknown
+
+// A refund's cash less its total, and the record's fields for cash once it has been made.
+data CashBack { cash_rounding: Int, leeway: Leeway, drift: Int? }
+
+fn Record.kept_drift(self) -> Drift {
+  if @cash_step == 1 { :no_step } else if @drift is some(drift) { :known(drift) } else { :unknown }
+}
+
+// Gives a new record its step. It starts with a step of 1, which needs nothing more.
+fn Record.set_cash_step(edit self, step: Positive) {
+  proved require @cash_step == 1 and every line in @lines { line.returned == 0 }
+  proved require nearest_cash(order_cost(@lines, @taxes), step) <= Int.max_value()
+  claim @lines == old @lines and @taxes == old @taxes and @included == old @included
+  claim @cash_step == step
+  claim never panics
+
+  if step == @cash_step { return }
+  proof totals_left_are_bounded(@lines, @taxes)
+  totals = List.filled_by(@lines.size, item => unrefunded(@taxes, item, @lines[item]))
+  prove totals == totals_left(@lines, @taxes)
+  @leeway = leeway_of(totals, step)
+  @drift = 0
+  @cash_step = step
+}
+
+// Works out the cash for a refund of these amounts on an item, and changes nothing.
+inline fn Record.round_cash(self, item: Size, amounts: Amounts) -> CashBack {
+  spec total = total_of(amounts)
   spec totals = totals_left(@lines, @taxes)
   spec rest = totals.with_item_at(item, totals[item] - total)
 
-  proved require @cash_step > 1 and item < @lines.size and total <= totals[item]
+  proved require item < @lines.size and total <= totals[item]
   claim is_cash_back(
     total + result.cash_rounding,
     total,
@@ -20,33 +53,43 @@ fn Record.round_cash(self, item: Size, total: Cents) -> Rounded {
   claim result.leeway.uneven == uneven_count(rest, @cash_step)
   claim cash_left(result.leeway, rest, @cash_step) == @cash_held() - (total + result.cash_rounding)
   claim 0 <= total + result.cash_rounding <= @cash_held()
+  claim if result.drift is some(after) {
+    @cash_step > 1 and after == @cash_drift() + result.cash_rounding
+  } else {
+    @cash_step == 1 and result.leeway.uneven == 0
+  }
+
   claim never panics
 
   proof totals_left_are_bounded(@lines, @taxes)
-  drift = @current_drift()
-  rounded = @leeway.round(total, unrefunded(@taxes, item, @lines[item]), drift, @cash_step)
+  drift = match @kept_drift() {
+    :no_step => {
+      proof cash.step_of_one_settles(totals, item, total)
+      return CashBack { cash_rounding: 0, leeway: @leeway, drift: @drift }
+    }
+    :known(kept) => kept
+    :unknown => checked_drift(@leeway, @lines, @taxes, @cash_step) else never
+  }
+
+  prove drift == @cash_drift()
+  left = unrefunded(@taxes, item, @lines[item])
+  Rounded { cash_rounding, leeway } = @leeway.round(amounts.total(), left, drift, @cash_step)
   proof cash.rounding_settles(
     @leeway,
-    rounded.leeway,
-    total + rounded.cash_rounding,
+    leeway,
+    total + cash_rounding,
     total,
     drift,
     totals,
     item,
     @cash_step,
   )
-  rounded
+  CashBack { cash_rounding, leeway, drift: drift + cash_rounding }
 }
 
-fn Record.current_drift(self) -> Int {
-  proved require @cash_step > 1
-  claim result == @cash_drift()
-  claim never panics
-
-  @drift else checked_drift(@leeway, @lines, @taxes, @cash_step) else never
-}
-
-// Returns a saved record's drift, or none if its leeway is impossible.
+// Returns a saved record's drift, or none if its leeway is impossible. Both answers come from the
+// same sums, so loading makes one pass over the items for the two. Record's claim calls this, so
+// read the warning there before you split or rename it.
 fn checked_drift(leeway: Leeway, lines: [Line], taxes: [Tax], step: Positive) -> Int? {
   proved require every tax in taxes { tax.shares.size == lines.size }
   proved require order_cost(lines, taxes) <= Int.max_value()

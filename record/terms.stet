@@ -135,7 +135,12 @@ spec fn drift_of(leeway: Leeway, lines: [Line], taxes: [Tax], step: Positive) ->
 }
 
 pub spec fn Record.cash_drift(self) -> Int {
-  if @cash_step == 1 { 0 } else { drift_of(@leeway, @lines, @taxes, @cash_step) }
+  claim if @cash_step == 1 { result == 0 } by {
+    totals_left_are_bounded(@lines, @taxes)
+    cash.step_of_one_rounds_nothing(totals_left(@lines, @taxes))
+  }
+
+  drift_of(@leeway, @lines, @taxes, @cash_step)
 }
 
 pub spec fn total_of(amounts: Amounts) -> Int { amounts.price + amounts.taxes.sum() }
