@@ -58,11 +58,17 @@ fn gross_parts(tax: IncludedRates) -> Positive? {
 }
 
 // Returns the taxes that the final prices include, and fills in what each included rule comes to.
-fn included_taxes(prices: [Cents], rules: [Rule], edit amounts: [Cents]) -> List<IncludedTax> {
+fn included_taxes(
+  prices: [Cents],
+  rules: [Rule],
+  edit amounts: [Cents],
+  edit room: Workspace,
+) -> List<IncludedTax> {
   spec turns = turns_of(rules, rules.size)
 
   require amounts.size == rules.size
   proved require prices.sum() <= Int.max_value() and are_checked(rules, prices.size)
+  proved require room.fits(prices.size)
   claim are_the_included(result, prices, turns) and are_taken_fairly(prices, turns)
   claim result.sum(tax => tax.shares.sum()) == amount_taken(prices, turns)
   claim are_within(result, prices)
@@ -83,12 +89,13 @@ fn included_taxes(prices: [Cents], rules: [Rule], edit amounts: [Cents]) -> List
   var nets = copy prices, included = List<IncludedTax>(), covered = List<Int>()
   for number, rule in rules {
     // The nets and the taxes are what the rates of the earlier rules made them.
-    invariant has_taken(prices, turns_of(rules, number), nets, included)
+    invariant has_taken(prices, turns_of(rules, number), nets, included) and room.fits(prices.size)
 
     if rule.action is :included_tax(tax) {
       _ = find_covered(rule.scope, prices.size, edit covered)
       spec so_far = Progress { prices, turns: turns_of(rules, number), scope: rule.scope }
-      amounts[number] = take_rates(tax, covered, edit nets, edit included, proof_only(so_far))
+      amounts[number] =
+        take_rates(tax, covered, edit nets, edit included, edit room, proof_only(so_far))
     }
   }
 
@@ -101,11 +108,14 @@ fn take_rates(
   covered: [Int],
   edit nets: [Cents],
   edit included: List<IncludedTax>,
+  edit room: Workspace,
   so_far: ProofOnly<Progress>,
 ) -> Cents {
   spec after = with_turns(so_far.turns, tax, so_far.scope, tax.rates.size)
 
   proved require is_ready(so_far, covered, nets, included) and divisor(tax, 0) <= Int.max_value()
+  proved require room.fits(so_far.prices.size)
+  claim room.fits(so_far.prices.size)
   claim has_taken(so_far.prices, after, nets, included)
   claim result == amount_taken(so_far.prices, after) - amount_taken(so_far.prices, so_far.turns)
   claim never panics
@@ -123,7 +133,15 @@ fn take_rates(
 
     spec now = Progress { ..so_far, turns: with_turns(so_far.turns, tax, so_far.scope, at) }
     fraction = Rate { parts: rate.parts, per, rounding: tax.rounding }
-    amount += take_rate(rate.name, fraction, covered, edit nets, edit included, proof_only(now))
+    amount += take_rate(
+      rate.name,
+      fraction,
+      covered,
+      edit nets,
+      edit included,
+      edit room,
+      proof_only(now),
+    )
     per -= rate.parts
   }
 
@@ -137,11 +155,14 @@ fn take_rate(
   covered: [Int],
   edit nets: [Cents],
   edit included: List<IncludedTax>,
+  edit room: Workspace,
   so_far: ProofOnly<Progress>,
 ) -> Cents {
   spec turn = Turn { name, rule: Rule { action: :percent_off(fraction), scope: so_far.scope } }
 
   proved require is_ready(so_far, covered, nets, included) and fraction.parts <= fraction.per
+  proved require room.fits(so_far.prices.size)
+  claim room.fits(so_far.prices.size)
   claim has_taken(so_far.prices, so_far.turns + [turn], nets, included)
   claim result == (old nets).sum() - nets.sum()
   claim never panics
@@ -149,30 +170,15 @@ fn take_rate(
   spec earlier_nets = nets
   spec earlier = included
   proof what_is_taken(so_far.prices, so_far.turns, nets, included)
-  shares = shares_at(fraction, nets, covered)
-  proof shares_are_the_turns(nets, turn, covered, shares)
+  amount =
+    share_out(:percent_off(fraction), nets, covered, edit room, proof_only(so_far.scope)) else never
+  shares = room.shares[..covered.size]
   take_off(edit nets, covered, shares)
   collect_included(edit included, name, nets.size, covered, shares)
   proof one_more_turn(
     so_far.prices, so_far.turns, turn, covered, shares, earlier_nets, nets, earlier, included,
   )
-  shares.sum()
-}
-
-// Returns each covered item's share of a rate that's at most 100%.
-fn shares_at(rate: Rate, prices: [Cents], covered: [Int]) -> List<Cents> {
-  proved require rate.parts <= rate.per and are_positions(covered, prices.size)
-  proved require prices.sum() <= Int.max_value()
-  claim is_fair_at(rate, prices, covered, result)
-  claim result.size == covered.size and every at, item in covered { result[at] <= prices[item] }
-  claim never panics
-
-  base = covered.map(item => prices[item])
-  proof covered_sum_fits(prices, covered, base)
-  amount = base.sum().mul_div(rate.parts, rate.per, rate.rounding) else never
-  var shares = List<Cents>.filled(base.size, 0), scratch = List.filled(2 * base.size, u64(0))
-  spread(base, Ratio(rate.parts, rate.per), amount, edit shares, edit scratch)
-  shares
+  amount
 }
 
 fn collect_included(

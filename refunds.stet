@@ -212,9 +212,7 @@ pub fn allocate(items: [Item], rules: [Rule], cash_step: Positive = 1) -> Alloca
   // Which items an included rule has covered. It stays empty until there's such a rule.
   var has_tax = List<Bool>()
 
-  // The rules share these, and each uses only as much of them as it has items.
-  var covered = List<Int>(), base = List<Cents>.filled(items.size, 0)
-  var shares = List<Cents>.filled(items.size, 0), scratch = List.filled(2 * items.size, u64(0))
+  var covered = List<Int>(), room = Workspace(items.size)
   covered.reserve(items.size)
 
   for number, rule in rules {
@@ -222,7 +220,7 @@ pub fn allocate(items: [Item], rules: [Rule], cash_step: Positive = 1) -> Alloca
     invariant follows_rules(items, rules, number, prices, taxes, rule_amounts)
     invariant is_valid(items, rules, number) and total == order_total(items, rules, number)
     invariant total == prices.sum() + taxes.sum(tax => tax.shares.sum())
-    invariant marks_included(has_tax, rules, number, items.size)
+    invariant marks_included(has_tax, rules, number, items.size) and room.fits(items.size)
 
     proof one_more_rule(items, rules, number)
     if not find_covered(rule.scope, items.size, edit covered) { fail :unknown_item(number) }
@@ -233,26 +231,23 @@ pub fn allocate(items: [Item], rules: [Rule], cash_step: Positive = 1) -> Alloca
     }
 
     proof marks_follow_the_rule(marked, has_tax, rules, number, covered, items.size)
-    size = covered.size
-    for at, item in covered { base[at] = prices[item] }
-    proof base_is_covered_prices(prices, rule.scope, covered, base[..size])
+    if rule.action is :percent_off(rate) and rate.parts > rate.per {
+      fail :over_100_percent(number)
+    }
 
-    prove base[..size].sum() <= prices.sum() <= total
-    (rate, amount) = terms_of(rule.action, base[..size].sum(), number)
-    prove amount == rule_amount(prices, rule)
+    amount = share_out(rule.action, prices, covered, edit room, proof_only(rule.scope))
+      else fail :too_large
+    shares = room.shares[..covered.size]
     change = if rule.action is :tax(_, _) { amount } else { -amount }
     total = total.checked_add(change) else fail :too_large
-    spread(base[..size], rate, amount, edit shares[..size], edit scratch[..2 * size])
-    proof shares_are_the_rules(prices, rule, covered, base[..size], shares[..size])
     rule_amounts.push(amount)
 
     if rule.action is :tax(name, _) {
       spec earlier = taxes
-      prove shares[..size].sum() == amount
-      collect(edit taxes, name, items.size, covered, shares[..size])
+      collect(edit taxes, name, items.size, covered, shares)
       proof taxes_follow_the_rule(earlier, taxes, items, rules, number, name)
     } else {
-      take_off(edit prices, covered, shares[..size])
+      take_off(edit prices, covered, shares)
     }
   }
 
@@ -260,7 +255,7 @@ pub fn allocate(items: [Item], rules: [Rule], cash_step: Positive = 1) -> Alloca
 
   spec provisional = rule_amounts
   proof valid_rules_are_checked(items, rules)
-  included = included_taxes(prices, rules, edit rule_amounts)
+  included = included_taxes(prices, rules, edit rule_amounts, edit room)
   proof totals_are_kept(prices, rules, provisional, rule_amounts)
   lines = List.filled_by(items.size, at => Line { price: prices[at], quantity: items[at].quantity })
   prove lines.sum(line => line.price) == prices.sum()
@@ -296,6 +291,52 @@ fn find_covered(scope: Scope, item_count: Size, edit covered: List<Int>) -> Bool
 
   proof positions_are_few(covered, item_count)
   true
+}
+
+// Room to spread a rule or an included rate in. They all share it, and each uses only as much of it
+// as it has items.
+type Workspace { base: List<Cents>, shares: List<Cents>, scratch: List<u64> }
+
+inline fn Workspace.new(item_count: Size) -> Workspace {
+  Workspace {
+    base: List<Cents>.filled(item_count, 0),
+    shares: List<Cents>.filled(item_count, 0),
+    scratch: List.filled(2 * item_count, u64(0)),
+  }
+}
+
+// Returns what an action comes to on the covered items, or none if that's too large for an Int.
+// Their shares of it are left at the start of `room.shares`.
+inline fn share_out(
+  action: Action,
+  prices: [Cents],
+  covered: [Int],
+  edit room: Workspace,
+  scope: ProofOnly<Scope>,
+) -> Cents? {
+  spec rule = Rule { action, scope }
+
+  proved require lists_scope(covered, scope, prices.size) and room.fits(prices.size)
+  proved require prices.sum() <= Int.max_value() and not is_over_100_percent(rule)
+  claim room.fits(prices.size) and covered.size <= prices.size
+  claim if result is some(amount) {
+    is_shared_out(rule, prices, covered, amount, room.shares[..covered.size])
+  } else {
+    action is :tax(_, _) and rule_amount(prices, rule) > Int.max_value()
+  }
+
+  claim never panics
+
+  size = covered.size
+  proof positions_are_few(covered, prices.size)
+  for at, item in covered { room.base[at] = prices[item] }
+  base = room.base[..size]
+  proof base_is_covered_prices(prices, scope, covered, base)
+
+  (rate, amount) = try terms_of(action, base.sum())
+  spread(base, rate, amount, edit room.shares[..size], edit room.scratch[..2 * size])
+  proof shares_are_the_rules(prices, rule, covered, base, room.shares[..size])
+  amount
 }
 
 fn take_off(edit prices: [Cents], covered: [Int], shares: [Cents]) {
@@ -350,22 +391,16 @@ fn find_or_add_tax(edit taxes: List<Tax>, name: Str, item_count: Size) -> Size {
 }
 
 // Returns the ratio that gives each item's exact share, and the rule's amount in whole cents, for
-// items that cost `base` together.
-fn terms_of(action: Action, base: Cents, number: Size) -> (Ratio, Cents) fails OrderError {
-  claim (fails :over_100_percent(_)) == (action is :percent_off(rate) and rate.parts > rate.per)
-  claim if fails :over_100_percent(named) { named == number }
-  claim if fails :too_large {
+// items that cost `base` together. Returns none if the amount is too large for an Int.
+inline fn terms_of(action: Action, base: Cents) -> (Ratio, Cents)? {
+  proved require not (action is :percent_off(rate) and rate.parts > rate.per)
+  claim if result is some((ratio, amount)) {
+    ratio.exact() == rate_of(action, base)
+      and amount == amount_of(action, base)
+      and is_within_a_cent(amount, base, ratio.exact())
+      and (action is :tax(_, _) or (amount <= base and ratio.numerator <= ratio.denominator))
+  } else {
     action is :tax(_, _) and amount_of(action, base) > Int.max_value()
-  }
-
-  claim if fails reason { reason is :over_100_percent(_) | :too_large }
-  claim if succeeds and action is not :tax(_, _) {
-    result.1 <= base and result.0.numerator <= result.0.denominator
-  }
-
-  claim if succeeds { is_within_a_cent(result.1, base, result.0.exact()) }
-  claim if succeeds {
-    result.0.exact() == rate_of(action, base) and result.1 == amount_of(action, base)
   }
 
   claim never panics
@@ -373,7 +408,6 @@ fn terms_of(action: Action, base: Cents, number: Size) -> (Ratio, Cents) fails O
   match action {
     :amount_off(amount) => fixed_terms(min(amount, base), base)
     :bundle_price(price) => fixed_terms(max(base - price, 0), base)
-    :percent_off(rate) if rate.parts > rate.per => fail :over_100_percent(number)
     :percent_off(rate) | :tax(_, rate) => rate_terms(rate, base)
     // It takes nothing off, and its own amount has to wait for the final prices.
     :included_tax(_) => fixed_terms(0, base)
@@ -384,10 +418,11 @@ fn fixed_terms(amount: Cents, base: Cents) -> (Ratio, Cents) {
   (if base == 0 { Ratio(0, 1) } else { Ratio(amount, base) }, amount)
 }
 
-fn rate_terms(rate: Rate, base: Cents) -> (Ratio, Cents) fails OrderError {
-  claim if rate.parts <= rate.per { succeeds and result.1 <= base }
+fn rate_terms(rate: Rate, base: Cents) -> (Ratio, Cents)? {
+  claim if rate.parts <= rate.per { result is some((_, amount)) and amount <= base }
+  claim (result is none) == (pricing.rounded(base, rate) > Int.max_value())
 
-  amount = base.mul_div(rate.parts, rate.per, rate.rounding) else fail :too_large
+  amount = try base.mul_div(rate.parts, rate.per, rate.rounding)
   (Ratio(rate.parts, rate.per), amount)
 }
 

@@ -125,37 +125,6 @@ proof fn what_is_taken(prices: [Cents], turns: [Turn], nets: [Cents], included: 
   }
 }
 
-proof fn covered_sum_fits(prices: [Cents], covered: [Int], base: [Cents]) {
-  require are_positions(covered, prices.size), base.size == covered.size
-  require every at, item in covered { base[at] == prices[item] }
-  claim covered.size <= prices.size and base.sum() <= prices.sum()
-
-  positions_are_few(covered, prices.size)
-  by_item_keeps_sum(covered, base, prices.size)
-}
-
-// Whether `shares` splits this rate of the covered prices by largest remainders.
-spec fn is_fair_at(rate: Rate, prices: [Int], covered: [Int], shares: [Int]) -> Bool {
-  base = covered.map(item => prices.get(item) else 0)
-  is_fair(
-    base,
-    Fraction { numerator: rate.parts, denominator: rate.per },
-    pricing.rounded(base.sum(), rate),
-    shares,
-  )
-}
-
-proof fn shares_are_the_turns(nets: [Cents], turn: Turn, covered: [Int], shares: [Cents]) {
-  require lists_scope(covered, turn.rule.scope, nets.size)
-  require turn.rule.action is :percent_off(rate) and is_fair_at(rate, nets, covered, shares)
-  claim by_item(covered, shares, nets.size) == rule_shares(nets, turn.rule)
-  claim is_spread_fairly(nets, turn.rule) and shares.sum() == rule_amount(nets, turn.rule)
-
-  base = covered.map(item => nets.get(item) else 0)
-  base_is_covered_prices(nets, turn.rule.scope, covered, base)
-  shares_are_the_rules(nets, turn.rule, covered, base, shares)
-}
-
 // Whether `after` is `before` with the shares and the items added to the tax of this name, which
 // may be new.
 spec fn has_included(

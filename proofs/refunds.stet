@@ -163,6 +163,28 @@ proof fn shares_are_the_rules(
   )
 }
 
+spec fn Workspace.fits(self, item_count: Int) -> Bool {
+  @base.size == item_count and @shares.size == item_count and @scratch.size == 2 * item_count
+}
+
+// Whether the amount and the covered items' shares are just what pricing.stet gives for the rule.
+// Only a tax's share can be more than its item's price.
+spec fn is_shared_out(
+  rule: Rule,
+  prices: [Int],
+  covered: [Int],
+  amount: Int,
+  shares: [Int],
+) -> Bool {
+  amount == rule_amount(prices, rule)
+    and shares.size == covered.size
+    and shares.sum() == amount
+    and by_item(covered, shares, prices.size) == rule_shares(prices, rule)
+    and is_spread_fairly(prices, rule)
+    and (rule.action is :tax(_, _)
+      or every at, item in covered { prices.get(item) is some(price) and shares[at] <= price })
+}
+
 // Whether `after` is `before` with the shares added to the tax of this name, which may be new.
 spec fn has_collected(before: [Tax], after: [Tax], name: Text, shares: [Int]) -> Bool {
   target = before.find_where(tax => tax.name == name) else before.size
