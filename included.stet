@@ -181,6 +181,7 @@ fn take_rate(
   amount
 }
 
+// Does for an included tax what `collect` does for an added one, and also marks the items covered.
 fn collect_included(
   edit included: List<IncludedTax>,
   name: Str,
@@ -200,31 +201,25 @@ fn collect_included(
     == (old included).sum(tax => tax.shares.sum()) + shares.sum()
   claim never panics
 
-  edit collected = included[find_or_add_included(edit included, name, item_count)]
-  spec before = collected
-  spec all = by_item(covered, shares, item_count)
-  for at, item in covered {
-    invariant collected.shares.sum() == before.shares.sum() + shares[..at].sum()
-    invariant every other, cents in collected.shares {
-      cents == before.shares[other] + if covered[..at].has(other) { all[other] } else { 0 }
-    }
+  at = find_or_add(
+    edit included,
+    tax => tax.name == name,
+    () => IncludedTax {
+      name,
+      shares: List<Cents>.filled(item_count, 0),
+      covers: List.filled(item_count, false),
+    },
+  )
 
+  edit collected = included[at]
+  add_shares(edit collected.shares, covered, shares)
+
+  spec before = collected.covers
+  for done, item in covered {
     invariant every other, is_covered in collected.covers {
-      is_covered == (before.covers[other] or covered[..at].has(other))
+      is_covered == (before[other] or covered[..done].has(other))
     }
 
-    collected.shares[item] += shares[at]
     collected.covers[item] = true
   }
-}
-
-fn find_or_add_included(edit included: List<IncludedTax>, name: Str, item_count: Size) -> Size {
-  if included.find_where(tax => tax.name == name) is some(at) { return at }
-  included.push(IncludedTax {
-    name,
-    shares: List<Cents>.filled(item_count, 0),
-    covers: List.filled(item_count, false),
-  })
-
-  included.size - 1
 }

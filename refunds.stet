@@ -238,15 +238,15 @@ pub fn allocate(items: [Item], rules: [Rule], cash_step: Positive = 1) -> Alloca
     amount = share_out(rule.action, prices, covered, edit room, proof_only(rule.scope))
       else fail :too_large
     shares = room.shares[..covered.size]
-    change = if rule.action is :tax(_, _) { amount } else { -amount }
-    total = total.checked_add(change) else fail :too_large
     rule_amounts.push(amount)
 
     if rule.action is :tax(name, _) {
+      total = total.checked_add(amount) else fail :too_large
       spec earlier = taxes
       collect(edit taxes, name, items.size, covered, shares)
       proof taxes_follow_the_rule(earlier, taxes, items, rules, number, name)
     } else {
+      total -= amount
       take_off(edit prices, covered, shares)
     }
   }
@@ -361,6 +361,7 @@ fn take_off(edit prices: [Cents], covered: [Int], shares: [Cents]) {
   }
 }
 
+// Adds a rule's shares to the added tax of this name.
 fn collect(edit taxes: List<Tax>, name: Str, item_count: Size, covered: [Int], shares: [Cents]) {
   require shares.size == covered.size
   proved require are_positions(covered, item_count)
@@ -371,9 +372,39 @@ fn collect(edit taxes: List<Tax>, name: Str, item_count: Size, covered: [Int], s
     == (old taxes).sum(tax => tax.shares.sum()) + shares.sum()
   claim never panics
 
-  edit collected = taxes[find_or_add_tax(edit taxes, name, item_count)].shares
-  spec before = collected
-  spec all = by_item(covered, shares, item_count)
+  at = find_or_add(
+    edit taxes,
+    tax => tax.name == name,
+    () => Tax { name, shares: List<Cents>.filled(item_count, 0) },
+  )
+
+  add_shares(edit taxes[at].shares, covered, shares)
+}
+
+// Returns the position of the added or included tax that `is_wanted`, after adding an `empty` one
+// if there's none yet.
+inline fn find_or_add<T: Owned>(
+  edit taxes: List<T>,
+  is_wanted: fn(T) -> Bool,
+  empty: fn() -> T,
+) -> Size {
+  if taxes.find_where(is_wanted) is some(at) { return at }
+  taxes.push(empty())
+  taxes.size - 1
+}
+
+// Adds the covered items' shares to what a tax has collected on each item.
+inline fn add_shares(edit collected: [Cents], covered: [Int], shares: [Cents]) {
+  spec before = old collected
+  spec all = by_item(covered, shares, before.size)
+
+  require shares.size == covered.size
+  proved require are_positions(covered, collected.size)
+  proved require collected.sum() + shares.sum() <= Int.max_value()
+  claim collected.sum() == before.sum() + shares.sum()
+  claim every item, cents in collected { cents == before[item] + all[item] }
+  claim never panics
+
   for at, item in covered {
     invariant collected.sum() == before.sum() + shares[..at].sum()
     invariant every other, cents in collected {
@@ -382,12 +413,6 @@ fn collect(edit taxes: List<Tax>, name: Str, item_count: Size, covered: [Int], s
 
     collected[item] += shares[at]
   }
-}
-
-fn find_or_add_tax(edit taxes: List<Tax>, name: Str, item_count: Size) -> Size {
-  if taxes.find_where(tax => tax.name == name) is some(at) { return at }
-  taxes.push(Tax { name, shares: List<Cents>.filled(item_count, 0) })
-  taxes.size - 1
 }
 
 // Returns the ratio that gives each item's exact share, and the rule's amount in whole cents, for
@@ -414,11 +439,11 @@ inline fn terms_of(action: Action, base: Cents) -> (Ratio, Cents)? {
   }
 }
 
-fn fixed_terms(amount: Cents, base: Cents) -> (Ratio, Cents) {
+inline fn fixed_terms(amount: Cents, base: Cents) -> (Ratio, Cents) {
   (if base == 0 { Ratio(0, 1) } else { Ratio(amount, base) }, amount)
 }
 
-fn rate_terms(rate: Rate, base: Cents) -> (Ratio, Cents)? {
+inline fn rate_terms(rate: Rate, base: Cents) -> (Ratio, Cents)? {
   claim if rate.parts <= rate.per { result is some((_, amount)) and amount <= base }
   claim (result is none) == (pricing.rounded(base, rate) > Int.max_value())
 

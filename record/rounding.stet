@@ -18,7 +18,7 @@ fn Record.kept_drift(self) -> Drift {
 }
 
 // Gives a new record its step. It starts with a step of 1, which needs nothing more.
-fn Record.set_cash_step(edit self, step: Positive) {
+inline fn Record.set_cash_step(edit self, step: Positive) {
   proved require @cash_step == 1 and every line in @lines { line.returned == 0 }
   proved require nearest_cash(order_cost(@lines, @taxes), step) <= Int.max_value()
   claim @lines == old @lines and @taxes == old @taxes and @included == old @included
