@@ -1,6 +1,10 @@
-// Laws about several calls. This file is only here for its proofs, and users can't import it.
+// Laws about several calls, and at the end, the terms that they use. This file is only here for its
+// proofs, and users can't import it.
+//
+// A function that takes `requests` makes each of those refunds in turn, on a new record, and skips
+// any that's refused. So its claims cover every series of refunds.
 
-part proofs/proved
+part proofs/proved, proofs/paid_back
 
 import ./cash { nearest_cash, nearest_settles_at_first }
 import ./pricing {
@@ -16,8 +20,8 @@ import ./refunds { Cents, Item, Positive, RefundError, Rule, allocate }
 
 pub data Request { item: Int, quantity: Int }
 
-// An item that no discount lists costs just what it did. This claim and the next three don't use
-// pricing.stet's definitions, so they can't share a mistake in those.
+// An item that no discount lists costs just what it did. No law here is stated in pricing.stet's
+// definitions, so none can share a mistake in those.
 pub proof fn unlisted_item_keeps_its_price(
   items: [Item],
   rules: [Rule],
@@ -64,7 +68,7 @@ pub proof fn unlisted_item_is_not_taxed(
   }
 }
 
-// Nor does an item include a tax, or count in its net, unless a rate of that name covers it.
+// An item never includes a tax, or counts in its net, unless a rate of that name covers it.
 pub proof fn unlisted_item_includes_no_tax(
   items: [Item],
   rules: [Rule],
@@ -136,7 +140,8 @@ pub proof fn cash_step_changes_no_payment(record: Record, other: Record) {
     == Amounts { ..other.paid(), cash_rounding: 0 }
 }
 
-// The same, for a refund. It leaves the records alike, so this goes for any series of refunds.
+// Records with the same prices and taxes refund the same but for the cash, whatever their steps.
+// The refund leaves them alike, so this goes for any series of refunds.
 pub fn refund_both(
   edit record: Record,
   edit other: Record,
@@ -153,8 +158,8 @@ pub fn refund_both(
   (first, second)
 }
 
-// Makes any series of refunds from a new record, skipping those that are refused. Returns the sum
-// of the prices that they paid back.
+// The prices refunded never come to more than the price that was paid, and come to exactly that
+// once everything is back.
 pub fn price_paid_back(edit record: Record, requests: [Request]) -> Int {
   spec lines = (old record).lines
 
@@ -179,7 +184,8 @@ pub fn price_paid_back(edit record: Record, requests: [Request]) -> Int {
   sum
 }
 
-// The same, for any one of the taxes.
+// The refunds of an added tax never come to more than was collected, and come to exactly that once
+// everything is back.
 pub fn tax_paid_back(edit record: Record, requests: [Request], tax: Size) -> Int {
   spec lines = (old record).lines
 
@@ -217,7 +223,8 @@ pub fn tax_paid_back(edit record: Record, requests: [Request], tax: Size) -> Int
   sum
 }
 
-// The same, for the totals that the customer is handed. None of them overflows.
+// The totals refunded never come to more than the total that was paid, and come to exactly that
+// once everything is back. None of them overflows.
 pub fn total_paid_back(edit record: Record, requests: [Request]) -> Int {
   spec lines = (old record).lines
 
@@ -249,7 +256,8 @@ pub fn total_paid_back(edit record: Record, requests: [Request]) -> Int {
   sum
 }
 
-// The same, for the cash that the customer is handed.
+// The cash refunded never comes to more than the cash that was paid, and comes to exactly that once
+// everything is back.
 pub fn cash_paid_back(edit record: Record, requests: [Request]) -> Int {
   spec lines = (old record).lines
 
@@ -275,8 +283,8 @@ pub fn cash_paid_back(edit record: Record, requests: [Request]) -> Int {
   sum
 }
 
-// The same, for the cash and the totals together. However much the customer keeps, the cash that
-// they've had is less than a step from the totals of what they've brought back.
+// However much the customer keeps, the cash that they've had is less than a step from the totals of
+// what they've brought back. Returns the cash, and then the totals.
 pub fn cash_and_total_paid_back(edit record: Record, requests: [Request]) -> (Int, Int) {
   spec step = (old record).cash_step
 
@@ -298,7 +306,8 @@ pub fn cash_and_total_paid_back(edit record: Record, requests: [Request]) -> (In
   (cash, total)
 }
 
-// The same, for any one of the included taxes. Returns its amount and the net that it's charged on.
+// The refunds of an included tax, and of the net that it's charged on, never come to more than was
+// paid, and come to exactly that once everything is back. Returns the tax, and then the net.
 pub fn included_paid_back(edit record: Record, requests: [Request], tax: Size) -> (Int, Int) {
   spec lines = (old record).lines
   spec included = (old record).included
@@ -340,7 +349,7 @@ pub fn net_paid(record: Record) -> Cents {
   record.paid().net()
 }
 
-// The same, for a refund.
+// A refund's net and included taxes add up to its price, and the net is never below zero.
 pub fn net_paid_back(edit record: Record, request: Request) -> Cents fails RefundError {
   claim if (old record).quote(request.item, request.quantity) returns quoted {
     succeeds and result + quoted.included.sum(tax => tax.amount) == quoted.price
@@ -407,6 +416,7 @@ pub proof fn due_is_nearest(amount: Int, returned: Int, quantity: Int) {
   claim -quantity < 2 * (due(amount, returned, quantity) * quantity - amount * returned) <= quantity
 }
 
+// A record that's saved loads as the very same record.
 pub proof fn saved_record_loads(record: Record) {
   claim Record.from_bytes(record.to_bytes()) == record
 }
@@ -446,116 +456,4 @@ spec fn has_granted(before: [Line], requests: [Request], after: [Line]) -> Bool 
 
 spec fn is_all_back(record: Record) -> Bool {
   every line in record.lines { line.returned == line.quantity }
-}
-
-spec fn tax_due(shares: [Int], lines: [Line]) -> Int {
-  range_list(0, min(shares.size, lines.size))
-    .sum(at => due(shares[at], lines[at].returned, lines[at].quantity))
-}
-
-spec fn total_due(taxes: [Tax], lines: [Line]) -> Int {
-  lines.sum(line => due(line.price, line.returned, line.quantity))
-    + taxes.sum(tax => tax_due(tax.shares, lines))
-}
-
-proof fn due_is_bounded(amount: Int, line: Line) {
-  require amount >= 0
-  claim due(amount, line.returned, line.quantity) <= amount
-  claim if line.returned == line.quantity { due(amount, line.returned, line.quantity) == amount }
-}
-
-proof fn tax_due_is_bounded(shares: [Int], lines: [Line]) {
-  require shares.size == lines.size, every share in shares { share >= 0 }
-  claim tax_due(shares, lines) <= shares.sum()
-  claim if every line in lines { line.returned == line.quantity } {
-    tax_due(shares, lines) == shares.sum()
-  }
-
-  if shares.size > 0 {
-    last = shares.size - 1
-    tax_due_is_bounded(shares[..last], lines[..last])
-    due_is_bounded(shares[last], lines[last])
-  }
-}
-
-proof fn everything_comes_back(before: [Line], requests: [Request], after: [Line]) {
-  require has_granted(before, requests, after)
-  claim if asks_for_everything(requests, before) {
-    every line in after { line.returned == line.quantity }
-  }
-
-  if asks_for_everything(requests, before) {
-    prove every item, line in after { line.returned == line.quantity } by {
-      fair_requests_are_granted(requests, item, line.quantity)
-    }
-  }
-}
-
-proof fn fair_requests_are_granted(requests: [Request], item: Int, bought: Int) {
-  require every request in requests { request.quantity >= 0 }
-  require asked_for(requests, item) <= bought
-  claim granted(requests, item, bought) == asked_for(requests, item)
-
-  if requests.size > 0 {
-    fair_requests_are_granted(requests[..requests.size - 1], item, bought)
-  }
-}
-
-proof fn nothing_is_due_at_first(taxes: [Tax], lines: [Line]) {
-  require every line in lines { line.returned == 0 }
-  claim total_due(taxes, lines) == 0
-
-  prove every tax in taxes { tax_due(tax.shares, lines) == 0 }
-}
-
-proof fn taxes_due_grow(taxes: [Tax], before: [Line], after: [Line], item: Int, refunded: [Int]) {
-  require 0 <= item < before.size,
-    after == before.with_item_at(item, after.get(item) else before[item])
-  require refunded.size == taxes.size
-  require every at, tax in taxes {
-    tax.shares.size == before.size
-      and refunded[at]
-        == due(tax.shares[item], after[item].returned, after[item].quantity)
-          - due(tax.shares[item], before[item].returned, before[item].quantity)
-  }
-
-  claim taxes.sum(tax => tax_due(tax.shares, after))
-    == taxes.sum(tax => tax_due(tax.shares, before)) + refunded.sum()
-
-  if taxes.size > 0 {
-    last = taxes.size - 1
-    taxes_due_grow(taxes[..last], before, after, item, refunded[..last])
-    shares = taxes[last].shares
-    sum_differs_at(
-      range_list(0, before.size),
-      item,
-      at => due(shares[at], after[at].returned, after[at].quantity),
-      at => due(shares[at], before[at].returned, before[at].quantity),
-    )
-  }
-}
-
-proof fn total_due_is_bounded(taxes: [Tax], lines: [Line]) {
-  spec paid = lines.sum(line => line.price) + taxes.sum(tax => tax.shares.sum())
-
-  require every tax in taxes { tax.shares.size == lines.size }
-
-  claim 0 <= total_due(taxes, lines) <= paid
-  claim if every line in lines { line.returned == line.quantity } {
-    total_due(taxes, lines) == paid
-  }
-
-  prove every line in lines {
-    0 <= due(line.price, line.returned, line.quantity) <= line.price
-  }
-
-  prove every tax in taxes { 0 <= tax_due(tax.shares, lines) <= tax.shares.sum() } by {
-    tax_due_is_bounded(tax.shares, lines)
-  }
-
-  if every line in lines { line.returned == line.quantity } {
-    prove every tax in taxes { tax_due(tax.shares, lines) == tax.shares.sum() } by {
-      tax_due_is_bounded(tax.shares, lines)
-    }
-  }
 }

@@ -1,127 +1,7 @@
-// The lemmas for proved.stet's laws about included tax.
+// The lemmas for proved.stet's laws about pricing. They show that a rule leaves alone the items
+// that it doesn't list, and that an order is priced the same without its included rules.
 
 part of proved
-
-spec fn price_back(line: Line) -> Int { due(line.price, line.returned, line.quantity) }
-
-spec fn item_tax_back(included: [IncludedTax], tax: Int, item: Int, line: Line) -> Int {
-  included_due(included, tax, item, line.price, price_back(line))
-}
-
-spec fn item_net_back(included: [IncludedTax], tax: Int, item: Int, line: Line) -> Int {
-  is_charged = included.get(tax) is some(found) and is_charged_on(found, item)
-  if is_charged { net_due(included, item, line.price, price_back(line)) } else { 0 }
-}
-
-spec fn included_back(included: [IncludedTax], tax: Int, lines: [Line]) -> Int {
-  range_list(0, lines.size).sum(item => item_tax_back(included, tax, item, lines[item]))
-}
-
-spec fn net_back(included: [IncludedTax], tax: Int, lines: [Line]) -> Int {
-  range_list(0, lines.size).sum(item => item_net_back(included, tax, item, lines[item]))
-}
-
-proof fn included_back_grows(
-  included: [IncludedTax],
-  tax: Int,
-  before: [Line],
-  after: [Line],
-  item: Int,
-) {
-  require 0 <= item < before.size, after.size == before.size
-  require every at, line in after { at == item or line == before[at] }
-  claim included_back(included, tax, after) - included_back(included, tax, before)
-    == item_tax_back(included, tax, item, after[item])
-      - item_tax_back(included, tax, item, before[item])
-  claim net_back(included, tax, after) - net_back(included, tax, before)
-    == item_net_back(included, tax, item, after[item])
-      - item_net_back(included, tax, item, before[item])
-
-  sum_differs_at(
-    range_list(0, before.size),
-    item,
-    at => item_tax_back(included, tax, at, after[at]),
-    at => item_tax_back(included, tax, at, before[at]),
-  )
-  sum_differs_at(
-    range_list(0, before.size),
-    item,
-    at => item_net_back(included, tax, at, after[at]),
-    at => item_net_back(included, tax, at, before[at]),
-  )
-}
-
-proof fn net_due_is_bounded(included: [IncludedTax], item: Int, price: Int, refunded: Int) {
-  require 0 <= refunded <= price, net_of(included, item, price) >= 0
-  claim 0 <= net_due(included, item, price, refunded) <= net_of(included, item, price)
-  claim if refunded == 0 { net_due(included, item, price, refunded) == 0 }
-  claim if refunded == price {
-    net_due(included, item, price, refunded) == net_of(included, item, price)
-  }
-
-  if included.last() is some(tax) {
-    earlier = included[..included.size - 1]
-    net_due_is_bounded(earlier, item, price, refunded)
-  }
-}
-
-proof fn item_back_is_bounded(included: [IncludedTax], tax: Int, item: Int, line: Line) {
-  require 0 <= tax < included.size, net_of(included, item, line.price) >= 0
-
-  spec amount = item_tax_back(included, tax, item, line)
-  spec net = item_net_back(included, tax, item, line)
-  spec all_net = if is_charged_on(included[tax], item) {
-    net_of(included, item, line.price)
-  } else {
-    0
-  }
-
-  claim amount <= share_of(included[tax], item) and net <= all_net
-  claim if line.returned == 0 { amount == 0 and net == 0 }
-  claim if line.returned == line.quantity {
-    amount == share_of(included[tax], item) and net == all_net
-  }
-
-  earlier = included[..tax]
-  due_is_bounded(line.price, line)
-  prove net_of(included, item, line.price)
-    <= net_of(earlier, item, line.price) - share_of(included[tax], item)
-  net_due_is_bounded(included, item, line.price, price_back(line))
-  net_due_is_bounded(earlier, item, line.price, price_back(line))
-}
-
-proof fn included_back_is_bounded(included: [IncludedTax], tax: Int, lines: [Line]) {
-  require 0 <= tax < included.size, are_within_prices(included, lines)
-
-  spec amount = included_back(included, tax, lines)
-  spec net = net_back(included, tax, lines)
-
-  claim amount <= included[tax].shares.sum() and net <= net_charged(included, included[tax], lines)
-  claim if every line in lines { line.returned == 0 } { amount == 0 and net == 0 }
-  claim if every line in lines { line.returned == line.quantity } {
-    amount == included[tax].shares.sum() and net == net_charged(included, included[tax], lines)
-  }
-
-  prove included[tax].shares.sum()
-    == range_list(0, lines.size).sum(item => share_of(included[tax], item))
-  prove every item, line in lines {
-    back = item_tax_back(included, tax, item, line)
-    left = item_net_back(included, tax, item, line)
-    share = share_of(included[tax], item)
-    all_net = if is_charged_on(included[tax], item) {
-      net_of(included, item, line.price)
-    } else {
-      0
-    }
-
-    back <= share
-      and left <= all_net
-      and (line.returned != 0 or (back == 0 and left == 0))
-      and (line.returned != line.quantity or (back == share and left == all_net))
-  } by {
-    item_back_is_bounded(included, tax, item, line)
-  }
-}
 
 proof fn price_is_kept(items: [Item], rules: [Rule], item: Int, done: Int) {
   require 0 <= item < items.size, 0 <= done <= rules.size
@@ -252,13 +132,4 @@ proof fn taxes_are_the_same(
   }
 
   claim others == taxes
-}
-
-// The prover sees that `cash()` can't overflow here, and doesn't in the middle of a loop.
-fn cash_handed(refund: Amounts) -> Cents {
-  proved require total_of(refund) <= Int.max_value() and 0 <= cash_of(refund) <= Int.max_value()
-  claim result == cash_of(refund)
-  claim never panics
-
-  refund.cash()
 }
