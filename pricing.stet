@@ -2,7 +2,7 @@
 // their numbers have no limit, and they call none of the code that they judge.
 
 import ./fair { Fraction, fair_shares, is_fair }
-import ./refunds { Action, IncludedRates, IncludedTax, Item, Rate, Rule, Scope, Tax }
+import ./refunds { Action, Cents, IncludedRates, IncludedTax, Item, Rate, Rule, Scope, Tax }
 
 // Whether an order of just the first `done` rules has to be accepted.
 pub spec fn is_valid(items: [Item], rules: [Rule], done: Int) -> Bool {
@@ -127,6 +127,25 @@ pub spec fn tax_collected(items: [Item], rules: [Rule], done: Int, name: Text, i
 
 pub spec fn is_tax_named(rule: Rule, name: Text) -> Bool {
   rule.action is :tax(other, _) and other == name
+}
+
+// What each kind of rule comes to, among the rules that have an amount so far.
+pub spec fn discount_total(rules: [Rule], amounts: [Cents]) -> Int {
+  amounts.sum() - tax_total(rules, amounts) - included_total(rules, amounts)
+}
+
+pub spec fn tax_total(rules: [Rule], amounts: [Cents]) -> Int {
+  amount = amounts.last() else return 0
+  last = amounts.size - 1
+  is_tax = rules.get(last) is some(rule) and rule.action is :tax(_, _)
+  tax_total(rules, amounts[..last]) + if is_tax { amount } else { 0 }
+}
+
+pub spec fn included_total(rules: [Rule], amounts: [Cents]) -> Int {
+  amount = amounts.last() else return 0
+  last = amounts.size - 1
+  is_included = rules.get(last) is some(rule) and rule.action is :included_tax(_)
+  included_total(rules, amounts[..last]) + if is_included { amount } else { 0 }
 }
 
 // What a rule takes off or adds at these prices. For an included rule, see `included_amount`.

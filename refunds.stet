@@ -451,21 +451,13 @@ inline fn rate_terms(rate: Rate, base: Cents) -> (Ratio, Cents)? {
   (Ratio(rate.parts, rate.per), amount)
 }
 
-// What each kind of rule comes to, among the rules that have an amount so far.
+// pricing.stet defines these three. They're named here too, so that a caller's claims can use them.
 pub spec fn discount_total(rules: [Rule], amounts: [Cents]) -> Int {
-  amounts.sum() - tax_total(rules, amounts) - included_total(rules, amounts)
+  pricing.discount_total(rules, amounts)
 }
 
-pub spec fn tax_total(rules: [Rule], amounts: [Cents]) -> Int {
-  amount = amounts.last() else return 0
-  last = amounts.size - 1
-  is_tax = rules.get(last) is some(rule) and rule.action is :tax(_, _)
-  tax_total(rules, amounts[..last]) + if is_tax { amount } else { 0 }
-}
+pub spec fn tax_total(rules: [Rule], amounts: [Cents]) -> Int { pricing.tax_total(rules, amounts) }
 
 pub spec fn included_total(rules: [Rule], amounts: [Cents]) -> Int {
-  amount = amounts.last() else return 0
-  last = amounts.size - 1
-  is_included = rules.get(last) is some(rule) and rule.action is :included_tax(_)
-  included_total(rules, amounts[..last]) + if is_included { amount } else { 0 }
+  pricing.included_total(rules, amounts)
 }
