@@ -248,7 +248,7 @@ pub fn total_paid_back(edit record: Record, requests: [Request]) -> Int {
     proof total_due_is_bounded(taxes, record.lines)
     prove sum >= 0 by { total_due_is_bounded(taxes, before) }
     prove sum + refund.price + refund.taxes.sum() == total_due(taxes, record.lines)
-    sum += refund.total()
+    sum += total_handed(refund)
   }
 
   proof total_due_is_bounded(taxes, record.lines)

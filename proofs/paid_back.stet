@@ -236,6 +236,15 @@ proof fn included_back_is_bounded(included: [IncludedTax], tax: Int, lines: [Lin
   }
 }
 
+// The prover sees that `total()` can't overflow here, and doesn't in the middle of a loop.
+fn total_handed(refund: Amounts) -> Cents {
+  proved require total_of(refund) <= Int.max_value()
+  claim result == total_of(refund)
+  claim never panics
+
+  refund.total()
+}
+
 // The prover sees that `cash()` can't overflow here, and doesn't in the middle of a loop.
 fn cash_handed(refund: Amounts) -> Cents {
   proved require total_of(refund) <= Int.max_value() and 0 <= cash_of(refund) <= Int.max_value()
