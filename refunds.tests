@@ -1,3 +1,5 @@
+// Prices orders with discounts and added taxes.
+
 import ./helpers { added_tax, items_at, most }
 
 fn allocated(prices: [Int], rules: [Rule]) -> Allocation { allocate(items_at(prices), rules) }

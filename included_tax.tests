@@ -1,9 +1,12 @@
-// Orders whose prices include tax, with the answers that the owner gave.
+// Taxes that the price includes. The whole orders have the answers that the owner gave.
 
-import ./helpers { added_tax, included_tax, items_at, most, on }
+import random
+import ./helpers { added_tax, included_tax, items_at, most, on, shopping }
+import ./plain
+import ./record { record_of }
 import ./refunds {
-  Amounts, IncludedAmount, IncludedRate, IncludedRates, Item, OrderError, Rate, Record, Rule, Scope,
-  allocate,
+  Amounts, Cents, IncludedTax, Line, IncludedAmount, IncludedRate, IncludedRates, Item, OrderError,
+  Rate, Record, Rule, Scope, allocate,
 }
 
 fn rule_of(tax: IncludedRates, scope: Scope = :all) -> Rule {
@@ -182,4 +185,59 @@ test "a tax that covers no items is listed, as 0 on 0" {
   var sale = allocate(items_at([500]), [included_tax("VAT", 20, :only([]))]).record
   expect sale.included.map(tax => tax.name) == ["VAT"]
   for amounts in [sale.paid(), sale.refund(0, 1)] { expect_amounts(amounts, 500, 500, [on(0, 0)]) }
+}
+
+test "an included tax is charged on the net of just the items that it covers" {
+  var record = shopping()
+  expect record.paid() == Amounts { price: 583, taxes: [], included: [on(33, 165), on(0, 300)] }
+  expect record.paid().net() == 550 and record.paid().total() == 583
+  expect record.refund(0, 1).included == [on(17, 82), on(0, 0)]
+  expect record.refund(1, 1).included == [on(0, 0), on(0, 300)]
+
+  stamp = record.refund(2, 1)
+  expect stamp.included == [on(0, 0), on(0, 0)] and stamp.net() == 85
+}
+
+// Returns an item in these portions, and compares each refund with the plain version.
+fn expect_plain_included(price: Cents, shares: [Int], portions: [Int]) {
+  included = shares.map(share => IncludedTax { name: "VAT", shares: [share], covers: [true] })
+  var record = record_of([Line { price, quantity: portions.sum() }], [], included)
+  var refunded = 0, back = shares.map(_ => 0)
+  for quantity in portions {
+    quoted = record.quote(0, quantity)
+    refund = record.refund(0, quantity)
+    expect refund == quoted
+
+    refunded += refund.price
+    for at, tax in refund.included { back[at] += tax.amount }
+    expect back == plain.included_back(shares, price, refunded)
+    expect refund.included.all(tax => tax.net == refund.net())
+  }
+
+  expect refunded == price and back == shares
+}
+
+// These include taxes that take all of a price, and leave the next one nothing.
+test "every small price gives back three included taxes as the plain version does" {
+  for price in 0..=7 {
+    for first in 0..=price {
+      for second in 0..=price - first {
+        for third in 0..=price - first - second {
+          for quantity in 1..=9 {
+            expect_plain_included(price, [first, second, third], List.filled(quantity, 1))
+          }
+        }
+      }
+    }
+  }
+}
+
+test "included taxes of any size come back as in the plain version" (
+  seed: u64,
+  portions: List<u32>,
+) {
+  var rng = random.new(seed), shares = List<Int>()
+  price = most >> rng.below(63)
+  for _ in 0..rng.below(5) { shares.push(rng.below(price - shares.sum())) }
+  expect_plain_included(price, shares, portions.map(grams => Int(grams)) + [1])
 }
