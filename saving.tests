@@ -88,117 +88,127 @@ test "a record that's cut short, extended or changed in any bit is refused" {
 }
 
 // These have a record's fields and none of its rules.
-data LooseLine { price: Int = 5, quantity: Int = 2, returned: Int = 0 }
-data LooseTax { name: Text = "state", shares: List<Int> }
-data LooseRecord is Bytes { lines: List<LooseLine>, taxes: List<LooseTax> }
+data LooseLine is Bytes { price: Int = 5, quantity: Int = 2, returned: Int = 0 }
+data LooseTax is Bytes { name: Text = "state", shares: List<Int> }
+data LooseIncluded is Bytes { name: Text = "VAT", shares: List<Int>, covers: List<Bool> = [true] }
+data LooseLeeway is Bytes { spare: Int = 0, uneven: Int = 0 }
 
-fn forged(line: LooseLine, shares: [Int]) -> List<u8> {
-  body = bytes.encode(LooseRecord { lines: [line], taxes: [LooseTax { shares }] })
+data LooseRecord {
+  lines: List<LooseLine> = [LooseLine {}],
+  taxes: List<LooseTax> = [],
+  included: List<LooseIncluded> = [],
+  cash_step: Int = 1,
+  leeway: LooseLeeway = LooseLeeway {},
+  drift: Int? = none,
+}
+
+// Writes the form that has this many of the fields, since each form has a reader of its own. That's
+// a count, the fields' hashed names in order, and then their values (`stet doc BYTES.binary`).
+fn LooseRecord.encoded(self, field_count: Size) -> List<u8> {
+  all: List<(u16, List<u8>)> = [
+    (0xc7d8, bytes.encode(@lines)),
+    (0x4d0e, bytes.encode(@taxes)),
+    (0xac62, bytes.encode(@included)),
+    (0x037e, bytes.encode(@cash_step)),
+    (0x36dc, bytes.encode(@leeway)),
+    (0xc023, bytes.encode(@drift)),
+  ]
+
+  fields = all[..field_count].sorted_by(field => field.0)
+  var body: List<u8> = [u8(0x80 + field_count)]
+  for (name, _) in fields { body.put_le16(name) }
+  for (_, value) in fields { body.extend(value) }
+  body
+}
+
+fn LooseRecord.saved(self, field_count: Size) -> List<u8> {
+  body = @encoded(field_count)
   body + crc.crc32c(0, body).le_bytes()
+}
+
+test "a possible record loads from every form" {
+  saved = LooseRecord {}.saved(each(2, 3, 5, 6))
+  expect Record.from_bytes(saved) == allocate([Item { price: 5, quantity: 2 }], []).record
+}
+
+fn taxed(line: LooseLine, shares: [Int]) -> LooseRecord {
+  LooseRecord { lines: [line], taxes: [LooseTax { shares }] }
 }
 
 test "an impossible record is refused even with a good checksum" {
-  expect Record.from_bytes(forged(LooseLine {}, [most - 5])).paid().total() == most
+  field_count = each(2, 3, 5, 6)
+  expect Record.from_bytes(taxed(LooseLine {}, [most - 5]).saved(field_count)).paid().total()
+    == most
 
-  saved = each(
-    forged(LooseLine { price: -1 }, [1]),
-    forged(LooseLine { quantity: 0 }, [1]),
-    forged(LooseLine { returned: 3 }, [1]),
-    forged(LooseLine { returned: -1 }, [1]),
-    forged(LooseLine {}, [-1]),
-    forged(LooseLine {}, []),
-    forged(LooseLine {}, [1, 1]),
-    forged(LooseLine {}, [most - 4]),
+  forged = each(
+    taxed(LooseLine { price: -1 }, [1]),
+    taxed(LooseLine { quantity: 0 }, [1]),
+    taxed(LooseLine { returned: 3 }, [1]),
+    taxed(LooseLine { returned: -1 }, [1]),
+    taxed(LooseLine {}, [-1]),
+    taxed(LooseLine {}, []),
+    taxed(LooseLine {}, [1, 1]),
+    taxed(LooseLine {}, [most - 4]),
   )
 
-  expect Record.from_bytes(saved) fails Damaged {}
-}
-
-data LooseIncluded { name: Text = "VAT", shares: List<Int>, covers: List<Bool> = [true] }
-
-data LongLooseRecord is Bytes {
-  lines: List<LooseLine>,
-  taxes: List<LooseTax>,
-  included: List<LooseIncluded>,
+  expect Record.from_bytes(forged.saved(field_count)) fails Damaged {}
 }
 
 // The one item costs 5.
-fn forged_with(included: [LooseIncluded]) -> List<u8> {
-  body = bytes.encode(LongLooseRecord { lines: [LooseLine {}], taxes: [], included })
-  body + crc.crc32c(0, body).le_bytes()
-}
-
 test "impossible included taxes are refused even with a good checksum" {
+  field_count = each(3, 5, 6)
   three = LooseIncluded { shares: [3] }
   largest = LooseIncluded { shares: [most] }
-  expect Record.from_bytes(forged_with([three, LooseIncluded { shares: [2] }])).included.size == 2
+  possible = LooseRecord { included: [three, LooseIncluded { shares: [2] }] }
+  expect Record.from_bytes(possible.saved(field_count)).included.size == 2
 
-  saved = each(
-    forged_with([three, three]),
-    forged_with([largest, largest, three]),
-    forged_with([LooseIncluded { shares: [-1] }]),
-    forged_with([LooseIncluded { shares: [] }]),
-    forged_with([LooseIncluded { shares: [1, 1] }]),
-    forged_with([LooseIncluded { shares: [1], covers: [] }]),
-    forged_with([LooseIncluded { shares: [1], covers: [true, true] }]),
-    forged_with([LooseIncluded { shares: [1], covers: [false] }]),
+  included: List<LooseIncluded> = each(
+    [three, three],
+    [largest, largest, three],
+    [LooseIncluded { shares: [-1] }],
+    [LooseIncluded { shares: [] }],
+    [LooseIncluded { shares: [1, 1] }],
+    [LooseIncluded { shares: [1], covers: [] }],
+    [LooseIncluded { shares: [1], covers: [true, true] }],
+    [LooseIncluded { shares: [1], covers: [false] }],
   )
 
-  expect Record.from_bytes(saved) fails Damaged {}
+  expect Record.from_bytes(LooseRecord { included }.saved(field_count)) fails Damaged {}
 }
 
-data LooseLeeway { spare: Int, uneven: Int }
-
-data CashLooseRecord is Bytes {
-  lines: List<LooseLine>,
-  taxes: List<LooseTax> = [],
-  included: List<LooseIncluded> = [],
-  cash_step: Int,
-  leeway: LooseLeeway,
-}
-
-fn forged_cash(line: LooseLine, cash_step: Int, spare: Int, uneven: Int) -> List<u8> {
-  leeway = LooseLeeway { spare, uneven }
-  body = bytes.encode(CashLooseRecord { lines: [line], cash_step, leeway })
-  body + crc.crc32c(0, body).le_bytes()
+fn in_cash(line: LooseLine, cash_step: Int, spare: Int, uneven: Int) -> LooseRecord {
+  LooseRecord { lines: [line], cash_step, leeway: LooseLeeway { spare, uneven } }
 }
 
 test "impossible cash is refused even with a good checksum" {
+  field_count = each(5, 6)
   eight = LooseLine { price: 8 }
   largest = LooseLine { price: most }
-  expect Record.from_bytes(forged_cash(eight, 5, 1, 1)).quote(0, 2).cash() == 10
-  expect Record.from_bytes(forged_cash(largest, 5, 0, 1)).paid().cash_rounding == -2
+  expect Record.from_bytes(in_cash(eight, 5, 1, 1).saved(field_count)).quote(0, 2).cash() == 10
+  expect Record.from_bytes(in_cash(largest, 5, 0, 1).saved(field_count)).paid().cash_rounding == -2
 
-  saved = each(
-    forged_cash(eight, 0, 0, 0),
-    forged_cash(eight, -5, 1, 1),
-    forged_cash(eight, 1, 1, 1),
-    forged_cash(eight, 5, 0, 1),
-    forged_cash(eight, 5, 1, 2),
-    forged_cash(LooseLine { ..eight, returned: 1 }, 5, -1, 1),
-    forged_cash(LooseLine { ..eight, returned: 1 }, 5, 2, 1),
-    forged_cash(LooseLine { ..eight, returned: 1 }, 5, 0, 0),
-    forged_cash(LooseLine { ..eight, returned: 2 }, 5, 1, 1),
-    forged_cash(LooseLine { price: 2, returned: 1 }, 5, 1, 1),
-    forged_cash(largest, 10, 1, 1),
+  forged = each(
+    in_cash(eight, 0, 0, 0),
+    in_cash(eight, -5, 1, 1),
+    in_cash(eight, 1, 1, 1),
+    in_cash(eight, 1, 0, 1),
+    in_cash(eight, 5, 0, 1),
+    in_cash(eight, 5, 1, 2),
+    in_cash(LooseLine { ..eight, returned: 1 }, 5, -1, 1),
+    in_cash(LooseLine { ..eight, returned: 1 }, 5, 2, 1),
+    in_cash(LooseLine { ..eight, returned: 1 }, 5, 0, 0),
+    in_cash(LooseLine { ..eight, returned: 2 }, 5, 1, 1),
+    in_cash(LooseLine { price: 2, returned: 1 }, 5, 1, 1),
+    in_cash(largest, 10, 1, 1),
   )
 
-  expect Record.from_bytes(saved) fails Damaged {}
-}
-
-data DriftLooseRecord is Bytes {
-  lines: List<LooseLine> = [LooseLine { price: 8, returned: 1 }],
-  taxes: List<LooseTax> = [],
-  included: List<LooseIncluded> = [],
-  cash_step: Int = 5,
-  leeway: LooseLeeway = LooseLeeway { spare: 1, uneven: 1 },
-  drift: Int,
+  expect Record.from_bytes(forged.saved(field_count)) fails Damaged {}
 }
 
 test "a record that a caller encoded is refused if its drift is wrong" {
   drift = each(-6..=6)
-  decoded = bytes.try_decode<Record>(bytes.encode(DriftLooseRecord { drift }))
-  expect (decoded is not none) == (drift == 1)
+  forged = LooseRecord { ..in_cash(LooseLine { price: 8, returned: 1 }, 5, 1, 1), drift }
+  expect (bytes.try_decode<Record>(forged.encoded(6)) is not none) == (drift == 1)
 }
 
 test "a record that was saved before included tax loads, and refunds as it did" {
@@ -245,7 +255,7 @@ test "a record that had already drifted catches up, and returns all the cash" {
 
 test "a record that a caller encoded has its drift too" {
   saved = drifted_bytes()
-  var sale = bytes.try_decode<Record>(saved[..saved.size - 4]) else panic("it didn't decode")
+  var sale = decoded(saved[..saved.size - 4])
   var loaded = Record.from_bytes(saved)
   expect sale.quote(0, 1).cash() == 5 and Record.from_bytes(sale.to_bytes()) == sale
   expect sale.refund(0, 1) == loaded.refund(0, 1) and sale == loaded
@@ -278,7 +288,7 @@ fn refund_as_before(saved: [u8], item: Size, edit held: Int) -> List<u8> {
   })
 
   held -= plain.cash_back(total, held, 0, left, step)
-  body = bytes.encode(CashLooseRecord {
+  older = LooseRecord {
     lines: record.lines.map(line => {
       LooseLine { price: line.price, quantity: line.quantity, returned: line.returned }
     }),
@@ -287,9 +297,9 @@ fn refund_as_before(saved: [u8], item: Size, edit held: Int) -> List<u8> {
       spare: held / step - left.sum(cents => cents / step),
       uneven: left.count(cents => cents % step != 0),
     },
-  })
+  }
 
-  body + crc.crc32c(0, body).le_bytes()
+  older.saved(5)
 }
 
 // An item's units all round the same way, so the old rule often drifts by several steps, up or
