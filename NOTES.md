@@ -25,22 +25,13 @@ None.
    including its next refund.
 
 ## Other rules
-- Returning a quantity of 0 is allowed, and pays nothing.
 - In a bundle it's the saving that's spread, so on a tie the earlier item saves the extra cent.
-- The part of a coupon that its items can't use is lost. It doesn't move to other items.
 - A rule that covers no items, or only free ones, comes to 0 and isn't an error. Its tax is still
   listed, and an included one is 0 on a net of 0.
 - An item's exact share of a percentage or an added tax is its price times the rate, and not a part
   of the rule's rounded amount. So each rule charges the item within a cent of its own rate.
-- An order is refused if its total, with taxes, passes the largest Int at any rule, even if a later
-  discount would bring it back.
-- If an order has several faults, the first is reported: the items' own total, and then each rule
-  in turn. Within a rule, a missing item comes before the rest.
-- A refund of a missing item is refused for that, whatever its quantity.
 - Two taxes are one only if their names are the same byte for byte, so "State" isn't "state".
-- An item is covered even if it's free or its rate is 0%, so a second included rule on it is refused.
+- An item is covered even if it's free or at 0%, so a second included rule on it is refused.
 - An item counts once in the net that a tax is charged on, even if two of its rates have that name.
-- Only the final total is rounded to cash, so an order isn't refused for the cash that it would have
-  come to before a later discount.
 - A refund whose total is a whole number of steps is paid as it is, however far the order has
   drifted, since any other step would break rule 7.

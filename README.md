@@ -1,10 +1,19 @@
 # refunds
 
-A Stet package that spreads an order's discounts and taxes over its items, so that any series of
-partial refunds returns exactly what was paid. It works in whole cents, with no floats, and uses no
-files, clock or network.
+This is a Stet package for a till or a kiosk that has to refund part of an order. When a meal was
+sold as a bundle, with a coupon and several taxes, it isn't obvious what the drink alone cost. The
+package spreads each discount and tax over the items at the time of the sale, and keeps the result
+in a small *record*. Every refund is worked out from that record, and any series of refunds that
+brings everything back returns exactly what was paid.
 
-Add it to a program with `stet add PATH shop/refunds`, where PATH is this folder.
+It works in whole cents, with no floats, and uses no files, clock or network.
+
+## Pricing an order and refunding it
+Add the package to your program with `stet add PATH shop/refunds`, where PATH is this folder. Give
+`allocate` the items and your rules, and store the record that it returns. To refund, load the
+record, and name the item by its position and the quantity that came back.
+
+Put this in src/main.stet, and run it with `stet run src/main.stet`.
 
 ```stet
 import shop/refunds { Item, Rate, Record, Rule }
@@ -31,27 +40,26 @@ fn main() {
   refund = record.refund(1, 1)
   saved = record.to_bytes()
 
-  Console.print("{refund.total()} of {record.paid().total()} cents")  // 207 of 1246 cents
-  Console.print("{record.quote(2, 100).total()} cents for 100 g")     // 118 cents for 100 g
-  Console.print("{saved.size} bytes")                                 // 58 bytes
+  Console.print("The cola refunds {refund.total()} of {record.paid().total()} cents.")
+  Console.print("100 g of salad would refund {record.quote(2, 100).total()} cents.")
+  Console.print("The record takes {saved.size} bytes.")
 }
 ```
+```text
+The cola refunds 207 of 1246 cents.
+100 g of salad would refund 118 cents.
+The record takes 58 bytes.
+```
+
+An item's price is for its whole quantity, which counts the smallest units that can be returned.
+demo/main.stet is a longer example.
 
 The record remembers what has come back, and an old copy of it doesn't. So load it, refund and store
-it in one transaction, or two tills could refund the same item. demo/main.stet is a longer example.
+it in one transaction, or two tills could refund the same item.
 
-Keep the bytes where customers can't change them, and not on a receipt. The checksum catches
-accidents, but anyone can edit a record and work out a new one. Only `to_bytes` adds it: a `Record`
-that you save by `bytes.encode`, or inside a type of your own, has none.
-
-`to_bytes` writes a record just as earlier releases did, so one can load it if it knows cash steps
-or the step is 1, and knows included tax or there is none. This release loads all of their records,
-with a step of 1 if they had no step.
-
-Earlier releases refuse any record that this one saves by `bytes.encode`. They also refuse one with
-a step over 1 that you decoded from their `bytes.encode`, however you save it, until its next
-refund. If your program saves records that way, `stet check` asks you to confirm the upgrade with
-`stet accept` and `:same`. That's safe, since the old records all load as they were.
+Keep the bytes where customers can't change them, and not on a receipt. They end in a checksum that
+catches accidents, but anyone can edit a record and work out a new one. Only `to_bytes` adds it, so
+a `Record` that you save by `bytes.encode`, or inside a type of your own, has none.
 
 ## Rules
 Rules apply in order, each to the whole-cent prices that the ones before it left. A rule covers
@@ -59,22 +67,24 @@ every item, or `:only` those at some positions, with all of each one's quantity.
 
 | Action | What it does to the items that it covers |
 |-|-|
-| `:amount_off(cents)` | Takes off that much, or all that they cost if that's less. |
-| `:percent_off(rate)` | Takes off that fraction. More than 100% is refused. |
-| `:bundle_price(cents)` | Brings them down to that price together. It never raises a price. |
-| `:tax(name, rate)` | Collects that fraction on top. Rules with one name add up to one tax. |
-| `:included_tax(rates)` | Finds the tax that their final prices include, and changes no price. See below. |
+| `:amount_off(cents)` | It takes off that much. If they cost less, they're free and the rest is lost. |
+| `:percent_off(rate)` | It takes off that fraction. |
+| `:bundle_price(cents)` | It brings them down to that price together, and never raises a price. |
+| `:tax(name, rate)` | It collects that fraction on top. Rules with one name add up to one tax. |
+| `:included_tax(rates)` | It finds the tax that their final prices include, and changes no price. |
 
 A rate's amount is rounded once for the rule, half up unless its `rounding` says otherwise. Each
 item then gets its exact share rounded down, and the leftover cents go to the largest remainders.
 Rules with one name are still rounded apart, so list all of a rate's items in one rule. A 5% tax on
 ten $1.10 items is 55¢ as one rule, and 60¢ as ten.
 
-Shares are rounded after each rule, so an item can drift up to a cent for each. Ten 1¢ coupons on a
-$6 and a $4 item all fall on the first, where one 10¢ coupon is split 6 and 4. A discount doesn't
-lower an added tax that came before it, and added taxes aren't taxed.
+Shares are rounded after each rule, so an item's price can be off by up to a cent for each. Ten 1¢
+coupons on a $6 and a $4 item all fall on the first, where one 10¢ coupon is split 6 and 4. A
+discount doesn't lower an added tax that came before it, and added taxes aren't taxed.
 
 ## Taxes that the price includes
+Use an included rule for a tax such as VAT, which is already in the price that the customer sees.
+
 ```stet
 import shop/refunds { IncludedRate, IncludedRates, Item, Rule }
 
@@ -85,8 +95,11 @@ fn main() {
 
   refund = record.refund(0, 1)
   tax = refund.included[0]
-  Console.print("{refund.total()} cents, with VAT of {tax.amount} on {tax.net}")  // 99, 17 and 82
+  Console.print("{refund.total()} cents, with VAT of {tax.amount} on {tax.net}")
 }
+```
+```text
+99 cents, with VAT of 17 on 82
 ```
 
 Included taxes come out of the final prices, after every discount, wherever their rules stand.
@@ -96,8 +109,9 @@ all of its rates there, such as India's central and state GST. They share one `p
 The rates are taken in turn. An item's exact share is what the earlier rates left of its price,
 times the rate's parts, over `per` plus the parts of that rate and the later ones. So 20% is 20/120
 of the price, and 9% with 9% is 9/118 of it, then 9/109 of the rest. Each rate's amount is rounded
-once and spread like any rule's, and the rule comes to their sum. Rates with one name add up to one
-included tax, which is kept apart from an added tax of that name.
+once and spread like any rule's, and the rule comes to their sum. So two equal rates can differ by a
+cent: an item at 400 with 9% and 9% includes 31 of the first and 30 of the second. Rates with one
+name add up to one included tax, which is kept apart from an added tax of that name.
 
 An item's net is its price less all of its included taxes. The net that a tax is charged on counts
 just the items that its name covers, even at 0%.
@@ -118,10 +132,14 @@ fn main() {
   var record = refunds.allocate([teas], [], cash_step: 5).record
 
   for amounts in [record.paid(), record.refund(0, 1), record.refund(0, 1)] {
-    // 206 is 205 (-1), then 103 is 105 (2), and then 103 is 100 (-3)
-    Console.print("{amounts.total()} is {amounts.cash()} ({amounts.cash_rounding})")
+    Console.print("{amounts.total()} is {amounts.cash()} in cash ({amounts.cash_rounding})")
   }
 }
+```
+```text
+206 is 205 in cash (-1)
+103 is 105 in cash (2)
+103 is 100 in cash (-3)
 ```
 
 `cash()` is what changes hands, and `cash_rounding` is the cash less the total, for the receipt.
@@ -138,35 +156,71 @@ total in just two cases,** and never in an order's first refund:
 
 The customer is then always less than a step from the totals refunded, and has had exactly the cash
 that they paid once everything is back. Drift is counted over the order, and not for each item, so a
-refund on one item can change the cash for another. A quote holds until the next refund.
+refund on one item can change the cash for another.
 
-An older release's refunds count in the drift too, and may have left it a step or more from 0. Such
-a record follows the same rule, drifts no further, and still adds up to the cash that was paid.
+A quote therefore holds only until the next refund, and the cash of two quotes may not add up. To
+quote several returns together, refund them from a copy of the record, and then drop the copy.
+
+```stet
+import shop/refunds { Item }
+
+fn main() {
+  record = refunds.allocate([Item { price: 103 }, Item { price: 103 }], [], cash_step: 5).record
+
+  var trial = copy record
+  both = trial.refund(0, 1).cash() + trial.refund(1, 1).cash()
+  Console.print("Either would refund {record.quote(0, 1).cash()}, and both {both}.")
+}
+```
+```text
+Either would refund 105, and both 205.
+```
 
 ## Calls
-| Call | What it returns |
-|-|-|
-| `allocate(items, rules, cash_step)` | The `record`, and `rule_amounts`, which is what each rule came to. It fails if a rule names a missing item or takes off over 100%, or if the total passes 2^63 - 1 cents. It also fails if an included rule has no rate, has a `per` and parts that together pass 2^63 - 1, or covers an item that an earlier one covers, and those count in that order. Last, it fails if the cash passes 2^63 - 1 cents. |
-| `record.paid()` | What the order cost: its `price`, its added `taxes` in the order of `record.taxes`, and their `total()`. Also the price's `net()`, and in `included`, each included tax's `amount` and the `net` that it's charged on, in the order of `record.included`. Also the `cash()` and its `cash_rounding`. |
-| `record.refund(item, quantity)` | The same amounts, for a return. It fails if there's no such item, or the quantity is negative or more than remains. |
-| `record.quote(item, quantity)` | What that refund would be, without making it. |
-| `record.lines`, `record.taxes` | Each item's final price and `remaining()` quantity, and each added tax's name and shares. |
-| `record.included` | Each included tax's name and shares, and which items it `covers`, in the order that they were first named. |
-| `record.cash_step` | The step that the order was priced with. |
-| `record.to_bytes()`, `Record.from_bytes(saved)` | The record as bytes with a checksum, and back. Loading fails if they're damaged. |
+- `allocate(items, rules, cash_step)` returns the `record`, and `rule_amounts`, which has what each
+  rule came to.
+- `record.paid()` returns what the order cost, as an `Amounts`.
+- `record.refund(item, quantity)` takes back that quantity, and returns the `Amounts` to pay. A
+  quantity of 0 is allowed, and pays nothing.
+- `record.quote(item, quantity)` returns what that refund would be, without making it.
+- `record.to_bytes()` saves the record, and `Record.from_bytes(saved)` loads it.
+
+An `Amounts` has the `price`, the added `taxes` and their `total()`, and then the `cash()` and its
+`cash_rounding`. It also splits the price into its `net()` and its `included` taxes, each with its
+`amount` and the `net` that it's charged on. Both lists of taxes are in the record's order.
+
+You can read a record's fields. `lines` has each item's final price and `remaining()` quantity.
+`taxes` and `included` have each tax's name and shares, in the order that they were first named, and
+an included tax also says which items it `covers`. `cash_step` is the order's step.
+
+### Refusals
+`allocate` fails with the first fault that it finds, and looks for them in this order.
+1. The items together cost more than 2^63 - 1 cents (`:too_large`).
+2. A rule has one of these faults. Each rule is tried for all of them before the next is.
+   - It names an item that isn't in the order (`:unknown_item`).
+   - It takes off more than 100% (`:over_100_percent`).
+   - It's an included rule with no rate (`:no_rates`).
+   - It's an included rule whose `per` and parts together pass 2^63 - 1 (`:rates_too_large`).
+   - It's an included rule that covers an item that an earlier one covers (`:already_included`).
+   - It takes the total past 2^63 - 1 cents, even if a later discount would undo that (`:too_large`).
+3. The final total passes 2^63 - 1 cents once it's rounded to cash (`:too_large`).
+
+`refund` and `quote` fail if there's no such item, whatever the quantity (`:no_such_item`). They
+also fail if the quantity is negative (`:negative_quantity`) or more than remains (`:too_many`).
+`from_bytes` fails with `Damaged` if the bytes aren't an intact record.
 
 A negative amount or rate, or an item's `quantity`, a rate's `per` or a `cash_step` under 1, panics
 where the value is built or passed. Test outside input first, as with `refunds.Cents.of(n)` and
 `refunds.Positive.of(n)`.
 
 ## What's proved
-Of `allocate`, for any items, rules and cash step:
-- It accepts an order exactly when no rule has a fault that's listed under Calls, the total fits in
-  2^63 - 1 cents at the start and after each rule, and the cash fits too. The reason for a refusal
-  is true, and is the order's first fault.
-- Each discount and added tax comes to the amount that the table above gives, at the prices that the
-  earlier rules left. Each included rate comes to its fraction of what the earlier rates left of the
-  final prices. All of an amount goes to the items that the rule covers, and none to any other.
+These are proved of `allocate`, for any items, rules and cash step.
+- It accepts an order exactly when it has none of the faults that are listed under Refusals. The
+  reason for a refusal is true, and is the order's first fault.
+- Each discount and added tax comes to the amount that the table of actions gives, at the prices
+  that the earlier rules left. Each included rate comes to its fraction of what the earlier rates
+  left of the final prices. All of an amount goes to the items that the rule covers, and none to any
+  other.
 - Each item's share of a discount, an added tax's rule or an included rate is less than a cent from
   its exact value. Leftover cents go to the largest exact remainders, and a tie goes to the earlier
   item.
@@ -180,7 +234,7 @@ Of `allocate`, for any items, rules and cash step:
   cash and its rounding, and no price, tax, net, total or rule amount.
 - It always finishes, and never panics.
 
-Of a record:
+These are proved of a record.
 - Ask a new record for each item's whole quantity, in any order and portions, and the refunds come
   to exactly the price, each added tax, the `total()` and the `cash()` that were paid, and to
   exactly each included tax and the net that it was charged on. No series of requests gets more.
@@ -200,16 +254,11 @@ Of a record:
   match, and never panics.
 
 **Where the proofs stop.** The claims on `allocate` take their meaning from pricing.stet and
-fair.stet, those on a refund from the definitions in record/terms.stet, and those on cash from
-cash.stet, so read those against your own rules. The proofs assume std's claims, and that memory doesn't run
-out. They follow one copy of a record, and can't stop a caller from refunding from an old one. Your
-program's `stet prove` repeats a few of them, which took about 10 s the first time.
-
-**A program that says `must not panic` can't use the package.** That line has Stet prove the
-package's guards again, without the claims that show they never fail, so `stet prove` reports
-`allocate`, `from_bytes` and `refund` as able to panic. `must only panic explicitly` works. So does
-`claim never panics` on a function of yours that prices, saves, loads and refunds, as in
-test/caller.sh, though `cash()` and `net()` may need proof steps there.
+fair.stet, those on a refund from record/terms.stet, and those on cash from cash.stet, so read those
+against your own rules. The laws about several calls are in proved.stet, with their own terms. The
+proofs assume std's claims, and that memory doesn't run out. They follow one copy of a record, and
+can't stop a caller from refunding from an old one. Your program's `stet prove` repeats a few of
+them, which took about 10 s the first time.
 
 **Checked on every call.** The smallest remainder that wins a cent is found by a search that isn't
 proved. If its answer fails a check, a proved sort finds the right one, so a mistake there could
@@ -217,12 +266,22 @@ only cost time. The ranges of the items, rates, steps and amounts that you build
 an `Amounts` of your own, `total()` and `cash()` panic if they overflow, and `net()` and `cash()` if
 they would be negative.
 
-**Only tested.** The errors' messages, the defaults (such as rounding half up), that the checksum
-notices damage, that the saved forms don't change, that older records load with the drift that their
-refunds left, and that a million items are priced and refunded in good time. The tests also compare
-whole orders, and their refusals, with a plain version in plain.tests. On orders of up to three
-items and 7 cents, they check that a refund misses the nearest step only where it would drift by a
-step, or where no way of rounding the rest could be sure to keep the cash exact.
+**A program that says `must not panic` can't use the package.** That line has Stet prove the
+package's guards again, without the claims that show they never fail, so `stet prove` reports
+`allocate`, `from_bytes` and `refund` as able to panic. `must only panic explicitly` works. So does
+`claim never panics` on a function of yours that prices, saves, loads and refunds, as in
+test/caller.sh, though `cash()` and `net()` may need proof steps there.
+
+## What's only tested
+- The errors have the right messages, and the defaults, such as rounding half up, are as given here.
+- The checksum notices damage.
+- The saved forms don't change, and older records load with the drift that their refunds left.
+- An order of a million items is priced and refunded in good time.
+- The examples on this page print what's shown.
+
+The tests also compare whole orders, and their refusals, with a plain version in plain.tests. On
+orders of up to three items and 7 cents, they check that a refund misses the nearest step only where
+it would drift by a step, or where no way of rounding the rest could be sure to keep the cash exact.
 
 ## Speed
 These are from bench/main.stet, on one core of a Xeon, with six rules of which three are taxes.
@@ -238,9 +297,8 @@ Adding an included rule with two rates on every item about doubles the times, an
 item to the record. A cash step over 1 about doubles `allocate` and `quote`, makes `from_bytes` take
 two to four times as long, and adds 15 to 21 bytes to these records.
 
-A refund takes no longer on a large order than on a small one. The exception is a cash record that
-you decoded from an earlier release's `bytes.encode`, whose first refund, and any quote before that,
-looks at every item. `from_bytes` has no such cost.
+A refund or a quote takes no longer on a large order than on a small one. The one exception is under
+Upgrading from an earlier release.
 
 A rule, or each rate of an included one, takes time in proportion to the items that it covers, as
 long as the order has few tax names. A tax rule also searches the names before it, so 100,000 names
@@ -259,3 +317,36 @@ These are the peaks for 10,000 items of a few dollars that each have their own t
 | Pricing | 810 MB | 910 MB |
 | Pricing and saving | 910 MB | 1,110 MB |
 | Loading too, with the first record still held | 2,220 MB | 2,540 MB |
+
+## Upgrading from an earlier release
+This release loads every record that an earlier one saved, and gives it a step of 1 if it had no
+step. The earlier refunds count in its drift, and may have left that a step or more from 0. Such a
+record follows the same rule for cash, drifts no further, and still adds up to the cash that was
+paid.
+
+**If you save records with `to_bytes`,** they're written just as they were before. So an earlier
+release can load one, unless it has a step over 1 or an included tax, and that release came before
+the feature.
+
+**If you save them with `bytes.encode`, or inside a type of your own,** that form gained a field
+when the package began to keep the drift. There are three things to know about the releases from
+before that.
+- They refuse any record that this one saves that way.
+- When you upgrade from one, `stet check` asks you to confirm it with `stet accept` and `:same`.
+  That's safe, since the old records all load as they were.
+- A record with a step over 1 that one of them saved that way doesn't know its drift until its next
+  refund. That refund, and each quote before it, looks at every item, which takes about 1 ms for
+  100,000 items. Saving it with `to_bytes` and loading it with `from_bytes` doesn't change that, and
+  those releases refuse what `to_bytes` writes for it. A refund of a quantity of 0 pays nothing, and
+  ends both problems.
+
+## Where things are
+| File | What it holds |
+|-|-|
+| refunds.stet, included.stet | These have what callers import, and `allocate`. |
+| spread.stet, ratio.stet | These split cents by largest remainders. |
+| record.stet, record/ | These have the record, with a part each for its payment, refunds, cash and saved forms. |
+| cash.stet | This has the rule for rounding to cash. |
+| pricing.stet, fair.stet, record/terms.stet | These define the claims' terms, apart from the code that they check. |
+| proved.stet, proofs/ | These have the laws about several calls, and the lemmas. |
+| The .tests files, test/ | These have the tests, by subject, and the scripts that use the package as a caller does. |
