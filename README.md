@@ -202,7 +202,7 @@ an included tax also says which items it `covers`. `cash_step` is the order's st
    - It's an included rule with no rate (`:no_rates`).
    - It's an included rule whose `per` and parts together pass 2^63 - 1 (`:rates_too_large`).
    - It's an included rule that covers an item that an earlier one covers (`:already_included`).
-   - It takes the total past 2^63 - 1 cents, even if a later discount would undo that (`:too_large`).
+   - It takes the total past 2^63 - 1 cents, even if a later discount undoes that (`:too_large`).
 3. The final total passes 2^63 - 1 cents once it's rounded to cash (`:too_large`).
 
 `refund` and `quote` fail if there's no such item, whatever the quantity (`:no_such_item`). They

@@ -399,7 +399,6 @@ pub fn cash_quoted(record: Record, request: Request) -> Cents fails RefundError 
 
   quoted = record.quote(request.item, request.quantity)
   proof new_record_holds_all_the_cash(record)
-  proof cash_held_is_bounded(record)
   proof totals_left_are_bounded(record.lines, record.taxes)
   proof nearest_settles_at_first(
     totals_left(record.lines, record.taxes),

@@ -407,9 +407,6 @@ inline fn add_shares(edit collected: [Cents], covered: [Int], shares: [Cents]) {
 
   for at, item in covered {
     invariant collected.sum() == before.sum() + shares[..at].sum()
-    invariant every other, cents in collected {
-      cents == before[other] + if covered[..at].has(other) { all[other] } else { 0 }
-    }
 
     collected[item] += shares[at]
   }
