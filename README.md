@@ -335,10 +335,10 @@ before that.
 - When you upgrade from one, `stet check` asks you to confirm it with `stet accept` and `:same`.
   That's safe, since the old records all load as they were.
 - A record with a step over 1 that one of them saved that way doesn't know its drift until its next
-  refund. That refund, and each quote before it, looks at every item, which takes about 1 ms for
-  100,000 items. Saving it with `to_bytes` and loading it with `from_bytes` doesn't change that, and
-  those releases refuse what `to_bytes` writes for it. A refund of a quantity of 0 pays nothing, and
-  ends both problems.
+  refund. That refund, and each quote before it, looks at every item, which takes a millisecond or
+  more for 100,000 items. Saving it with `to_bytes` and loading it with `from_bytes` doesn't change
+  that, and those releases refuse what `to_bytes` writes for it. A refund of a quantity of 0 pays
+  nothing, and ends both problems.
 
 ## Where things are
 | File | What it holds |
